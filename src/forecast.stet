@@ -1,0 +1,125 @@
+// Follows every vintage through the solera, year by year. Year 0 is the first bottling, and each
+// year's blends are taken just before its bottling, so the oldest tier's is what's in the bottle.
+import ./blend { Blend }
+import ./fraction { Fraction }
+import ./solera { Litres, Solera }
+
+// The denominator of every fraction and age in a year.
+pub spec fn whole(solera: Solera, year: Int) -> Int {
+  claim result > 0
+
+  if year <= 0 {
+    solera.tiers[0].wine.whole.value()
+  } else {
+    solera.scale.value() * whole(solera, year - 1)
+  }
+}
+
+// A tier's average age, times `whole`. If a draw replaces the share p of the tier, then
+//
+//     next year's age = (1 - p) * its age + p * the younger tier's age + 1
+//
+// Position -1 stands for the new wine.
+pub spec fn age(solera: Solera, draw: Litres, year: Int, at: Int) -> Int {
+  require at < solera.tiers.size
+  decreases year
+
+  if at < 0 { return 0 }
+  if year <= 0 { return solera.tiers[at].wine.total_age() }
+  mixed_age(solera, draw, at, age(solera, draw, year - 1, at), age(solera, draw, year - 1, at - 1))
+    + whole(solera, year)
+}
+
+// A tier's age once it's topped up, times the solera's scale.
+pub spec fn mixed_age(solera: Solera, draw: Litres, at: Int, own: Int, younger: Int) -> Int {
+  require 0 <= at < solera.tiers.size
+
+  (solera.scale.value() - solera.replaced(draw, at)) * own + solera.replaced(draw, at) * younger
+}
+
+pub spec fn are_ages_in(ages: [Fraction], solera: Solera, draw: Litres, year: Int) -> Bool {
+  ages.size == solera.tiers.size and every at in 0..ages.size {
+    ages[at].numerator.value() == age(solera, draw, year, at)
+      and ages[at].denominator.value() == whole(solera, year)
+  }
+}
+
+spec fn are_blends_in(blends: [Blend], solera: Solera, draw: Litres, year: Int) -> Bool {
+  blends.size == solera.tiers.size
+    and every at in 0..blends.size { is_blend_in(blends[at], solera, draw, year, at) }
+}
+
+spec fn is_blend_in(blend: Blend, solera: Solera, draw: Litres, year: Int, at: Int) -> Bool {
+  require at < solera.tiers.size
+
+  blend.total_age() == age(solera, draw, year, at)
+    and blend.whole.value() == whole(solera, year)
+    and blend.parts.size == solera.tiers[0].wine.parts.size + year
+}
+
+pub data Forecast {
+  ages: List<List<Fraction>>,  // by year, and then by tier
+  last_blends: List<Blend>,    // by tier
+}
+
+pub fn forecast(solera: Solera, draw: Litres, years: Int) -> Forecast {
+  require years >= 1
+  proved require solera.can_supply(draw)
+
+  // The ages that come from following the vintages are those of the recurrence.
+  claim result.ages.size == years
+  claim every year in 0..years { are_ages_in(result.ages[year], solera, draw, year) }
+  claim are_blends_in(result.last_blends, solera, draw, years - 1)
+
+  var blends = solera.tiers.map(tier => tier.wine)
+  var ages: List<List<Fraction>> = [average_ages(blends)]
+  for year in 1..years {
+    invariant are_blends_in(blends, solera, draw, year - 1)
+    invariant ages.size == year
+      and every past in 0..year { are_ages_in(ages[past], solera, draw, past) }
+
+    blends = a_year_later(blends, solera, draw, proof_only(year - 1))
+    ages.push(average_ages(blends))
+  }
+
+  Forecast { ages, last_blends: blends }
+}
+
+// A tier gives its wine before it's topped up itself, so every mix reads the old blends.
+fn a_year_later(
+  blends: [Blend],
+  solera: Solera,
+  draw: Litres,
+  year: ProofOnly<Int>,
+) -> List<Blend> {
+  proved require solera.can_supply(draw)
+  proved require year >= 0 and are_blends_in(blends, solera, draw, year)
+  claim are_blends_in(result, solera, draw, year + 1)
+
+  new_wine = blends[0].new_wine()
+  var later = List<Blend>()
+  for at, blend in blends {
+    invariant later.size == at
+    invariant every i in 0..at { is_blend_in(later[i], solera, draw, year + 1, i) }
+
+    turnover = solera.turnover(draw, at)
+    source = if at == 0 { new_wine } else { blends[at - 1] }
+    prove is_blend_in(blend, solera, draw, year, at)
+      and is_blend_in(source, solera, draw, year, at - 1)
+    next = blend.mixed(turnover.kept, source, turnover.added).aged()
+    prove next.whole.value() == whole(solera, year + 1)
+    prove next.total_age() == age(solera, draw, year + 1, at)
+    later.push(next)
+  }
+
+  later
+}
+
+fn average_ages(blends: [Blend]) -> List<Fraction> {
+  claim result.size == blends.size and every at in 0..blends.size {
+    result[at].numerator.value() == blends[at].total_age()
+      and result[at].denominator == blends[at].whole
+  }
+
+  blends.map(blend => blend.average_age())
+}
