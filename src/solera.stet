@@ -169,6 +169,14 @@ pub fn Solera.turnover(self, draw: Litres, at: Size) -> Turnover {
   }
 }
 
+pub proof fn Solera.drawing_more_moves_more(self, less: Litres, more: Litres, at: Int) {
+  require 0 <= at <= @tiers.size
+  decreases @tiers.size - at
+  claim @receives(more, at) - @receives(less, at) == more - less
+
+  if at < @tiers.size { @drawing_more_moves_more(less, more, at + 1) }
+}
+
 proof fn multiple_stays_divisible(number: Int, factor: Int, divisor: Int) {
   require number >= 0, factor >= 0, divisor > 0, number % divisor == 0
   claim number * factor % divisor == 0
