@@ -177,6 +177,15 @@ pub proof fn Solera.drawing_more_moves_more(self, less: Litres, more: Litres, at
   if at < @tiers.size { @drawing_more_moves_more(less, more, at + 1) }
 }
 
+pub proof fn Solera.drawing_more_replaces_more(self, less: Litres, more: Litres, at: Int) {
+  require 0 <= less <= more, 0 <= at < @tiers.size
+  claim 0 <= @replaced(less, at) <= @replaced(more, at)
+  claim if @can_supply(more) { @replaced(more, at) <= @scale.value() }
+
+  @drawing_more_moves_more(less, more, at)
+  prove if @can_supply(more) { @tier_can_supply(more, at) }
+}
+
 proof fn multiple_stays_divisible(number: Int, factor: Int, divisor: Int) {
   require number >= 0, factor >= 0, divisor > 0, number % divisor == 0
   claim number * factor % divisor == 0
