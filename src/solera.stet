@@ -186,6 +186,16 @@ pub proof fn Solera.drawing_more_replaces_more(self, less: Litres, more: Litres,
   prove if @can_supply(more) { @tier_can_supply(more, at) }
 }
 
+pub proof fn Solera.can_supply_less(self, less: Litres, more: Litres) {
+  require 0 <= less <= more, @can_supply(more)
+  claim @can_supply(less)
+
+  prove every at in 0..@tiers.size { @tier_can_supply(less, at) } by {
+    prove @tier_can_supply(more, at)
+    @drawing_more_moves_more(less, more, at + 1)
+  }
+}
+
 proof fn multiple_stays_divisible(number: Int, factor: Int, divisor: Int) {
   require number >= 0, factor >= 0, divisor > 0, number % divisor == 0
   claim number * factor % divisor == 0

@@ -1,0 +1,103 @@
+// How many cases can be promised every year.
+import ./age_ceiling { is_old_enough_in, too_young_year }
+import ./fraction { Years }
+import ./long_run { drawing_less_keeps_the_target, settled_age, settles_old_enough }
+import ./solera { Litres, Shortage, Solera }
+
+pub data Goal {
+  age: Years,  // the least average age to bottle
+  years: Int,  // how many bottlings have to reach it, besides the long run
+  case_size: Litres,
+} where age >= 0 and years >= 1 and case_size > 0
+
+// The tiers can supply these cases, and they're old enough in every year and in the long run.
+pub spec fn can_promise(solera: Solera, goal: Goal, cases: Int) -> Bool {
+  draw = goal.case_size * cases
+  solera.can_supply(draw)
+    and settles_old_enough(solera, draw, goal.age)
+    and every year in 0..goal.years { is_old_enough_in(solera, draw, goal.age, year) }
+}
+
+pub type Obstacle = shortage(Shortage) | settles_too_young | too_young_in(Int)
+
+// Says why this many cases a year can't be promised, or returns none if they can.
+pub fn obstacle(solera: Solera, goal: Goal, cases: Int) -> Obstacle? {
+  require cases >= 1
+  claim (result is none) == can_promise(solera, goal, cases)
+
+  shared_obstacle(solera, goal, cases, cases)
+}
+
+// The most whole cases that can be promised, or none if not even one can.
+pub fn most_cases(solera: Solera, goal: Goal) -> Int? {
+  claim if result is some(cases) { cases >= 1 and can_promise(solera, goal, cases) }
+  claim every more: Int {
+    if more > (result else 0) { not can_promise(solera, goal, more) }
+  }
+
+  claim terminates
+
+  whole_tier = solera.tiers[solera.oldest()].volume.units / goal.case_size.units
+  prove every more: Int {
+    if more > whole_tier { not can_promise(solera, goal, more) }
+  } by {
+    prove not solera.tier_can_supply(goal.case_size * more, solera.oldest())
+  }
+
+  if whole_tier == 0 { none } else { most_cases_between(solera, goal, 1, whole_tier) }
+}
+
+// Halves the range until a part is ruled out or has one count left, and tries the upper half first.
+fn most_cases_between(solera: Solera, goal: Goal, low: Int, high: Int) -> Int? {
+  require 1 <= low <= high
+  decreases high - low
+  claim if result is some(cases) { low <= cases <= high and can_promise(solera, goal, cases) }
+  claim every more in low..=high {
+    if more > (result else 0) { not can_promise(solera, goal, more) }
+  }
+
+  if shared_obstacle(solera, goal, low, high) is not none { return none }
+  if low == high { return low }
+  middle = low + (high - low) / 2
+  most_cases_between(solera, goal, middle + 1, high)
+    else most_cases_between(solera, goal, low, middle)
+}
+
+// Looks for one obstacle that rules out every count from `low` to `high`.
+fn shared_obstacle(solera: Solera, goal: Goal, low: Int, high: Int) -> Obstacle? {
+  require 1 <= low <= high
+  claim if result is not none {
+    every cases in low..=high { not can_promise(solera, goal, cases) }
+  }
+
+  claim if result is none and low == high { can_promise(solera, goal, low) }
+
+  least = goal.case_size * low
+  most = goal.case_size * high
+  if solera.shortage(least) is some(shortage) {
+    prove every cases in low..=high { not can_promise(solera, goal, cases) } by {
+      solera.can_supply_less(least, goal.case_size * cases)
+    }
+
+    return :shortage(shortage)
+  }
+
+  settled =
+    settled_age(solera, least, solera.oldest()) else panic("a tier that's drawn from settles")
+  if not settled.is_at_least(goal.age) {
+    prove every cases in low..=high { not can_promise(solera, goal, cases) } by {
+      drawing_less_keeps_the_target(solera, least, goal.case_size * cases, goal.age)
+    }
+
+    return :settles_too_young
+  }
+
+  // A draw that can't be supplied has no ages, so such a range has to be split first.
+  if solera.shortage(most) is not none { return none }
+  year = try too_young_year(solera, least, most, goal.age, goal.years)
+  prove every cases in low..=high { not can_promise(solera, goal, cases) } by {
+    prove not is_old_enough_in(solera, goal.case_size * cases, goal.age, year)
+  }
+
+  :too_young_in(year)
+}

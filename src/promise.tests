@@ -1,0 +1,48 @@
+import ./forecast { forecast }
+import ./samples { SmallTiers, small_solera, tier }
+
+fn goal(age: Years, years: Int = 100) -> Goal { Goal { age, years, case_size: 9 } }
+
+test "the long run limits old stock, and a tie meets the target" {
+  // 40 cases are 360 litres, which settle at 1,800 / 360 = 5 years exactly.
+  solera = Solera([tier(900, 20), tier(900, 30)])
+  expect most_cases(solera, goal(5)) == 40
+  expect most_cases(solera, goal(5.01)) == 39
+  expect obstacle(solera, goal(5), 41) == :settles_too_young
+}
+
+test "a dip on the way limits young stock" {
+  // A turnover of 40% bottles wine of 6, 5 and then 4.64 years.
+  solera = Solera([tier(900, 1), tier(900, 6)])
+  expect obstacle(solera, goal(5), 40) == :too_young_in(2)
+  expect most_cases(solera, goal(5, years: 2)) == 40
+  expect most_cases(solera, goal(5)) == 34
+}
+
+test "a small tier or a transfer's limit can come before the age" {
+  expect most_cases(Solera([tier(95, 1), tier(900, 6)]), goal(1)) == 10
+  expect most_cases(Solera([tier(900, 1, max_transfer: 45), tier(900, 6)]), goal(1)) == 5
+  expect most_cases(Solera([tier(900, 1)]), goal(1)) == 100
+}
+
+test "nothing is promised of wine that starts too young, or of less than a case" {
+  expect most_cases(Solera([tier(900, 4)]), goal(5)) is none
+  expect most_cases(Solera([tier(8, 9)]), goal(1)) is none
+}
+
+type QuarterYears = Int where 0 <= it <= 60
+
+test "matches a forecast of every count" (tiers: SmallTiers, quarters: QuarterYears) {
+  solera = small_solera(tiers)
+  age = Years.units(25 * quarters)
+  var best: Int? = none
+  for cases in 1..=60 {
+    draw = Litres(cases)
+    if solera.shortage(draw) is not none { continue }
+    var bottled = forecast(solera, draw, 6).ages.map(year => year[solera.oldest()])
+    bottled.push(settled_age(solera, draw, solera.oldest()) else panic("wine is drawn"))
+    if bottled.all(average => average.is_at_least(age)) { best = cases }
+  }
+
+  expect most_cases(solera, Goal { age, years: 6, case_size: 1 }) == best
+}
