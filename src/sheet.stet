@@ -1,0 +1,157 @@
+// Reads the manager's CSV, which has a row for each tier, from the youngest to the oldest.
+import big { Nat }
+import csv
+import ./blend { Blend }
+import ./fraction { natural }
+import ./solera { Litres, Solera, Tier, max_volume }
+
+// Four digits, so that 19 isn't taken for a year when 2019 was meant.
+pub type Year = Int where 1000 <= it <= 9999
+
+type Hundredths = Decimal(2)
+const all_of_it: Hundredths = 100  // percent
+
+// Every column is required, so that a misspelled heading can't drop a limit unnoticed.
+data Cells {
+  tier: Text,
+  litres: Text,
+  evaporation_percent: Text,
+  max_transfer: Text,
+  vintages: Text,
+}
+
+Cells is csv.Csv
+
+data Vintage { year: Year, percent: Hundredths }
+
+data Row {
+  line: Int,
+  name: Text,
+  volume: Litres,
+  loss: Litres,
+  max_transfer: Litres?,
+  vintages: List<Vintage>,
+}
+
+pub table Mistake  | message: Str {
+  no_name          | "the tier needs a name"
+  bad_litres       | "litres has to be from 0.01 to 1000000000, with at most two decimals"
+  bad_evaporation  | "evaporation_percent has to be from 0 to 99.99, with at most two decimals"
+  bad_max_transfer | "max_transfer has to be blank, or from 0 to 1000000000, with at most two decimals"
+  bad_vintages     | "vintages has to be a year, such as 2019, or a mix, such as 2018:40 2019:60"
+  not_whole        | "the vintages' percentages have to add up to exactly 100"
+  vintage_too_new  | "every vintage has to be before the year of the first bottling (--start)"
+}
+
+pub type Problem = no_tiers | on_line(Int, Mistake)
+
+pub Problem is Shown {
+  fn text(self) -> Text {
+    match self {
+      :no_tiers => "there are no tiers"
+      :on_line(line, mistake) => "line {line}: {mistake.message}"
+    }
+  }
+}
+
+pub data Sheet {
+  solera: Solera,
+  start: Int,  // the year of the first bottling
+}
+
+// Unless a start is chosen, the first bottling is in the year after the newest vintage.
+pub fn read(text: Str, chosen_start: Year?) -> Sheet {
+  rows = read_rows(text)
+  years = rows.flat_map(row => row.vintages.map(vintage => Int(vintage.year)))
+  (some(earliest), some(latest)) = (years.min(), years.max()) else fail Problem.no_tiers
+  start = if chosen_start is some(year) { Int(year) } else { latest + 1 }
+
+  var tiers = List<Tier>()
+  for at, row in rows {
+    invariant tiers.size == at and every tier in tiers {
+      tier.wine.whole.value() == all_of_it.units and tier.wine.parts.size == start - earliest + 1
+    }
+
+    wine = blend_of(row.vintages, start, earliest) catch mistake {
+      fail Problem.on_line(row.line, mistake)
+    }
+
+    tiers.push(Tier {
+      name: row.name,
+      volume: row.volume,
+      loss: row.loss,
+      max_transfer: row.max_transfer,
+      wine,
+    })
+  }
+
+  Sheet { solera: Solera(tiers), start }
+}
+
+fn read_rows(text: Str) -> List<Row> {
+  var reader = csv.named_reader(text, ',')
+  reader.rename_columns(name => name.trim().lower_ascii())
+  var rows = List<Row>()
+  while reader.next() {
+    // A spreadsheet often saves its empty rows as commas.
+    if reader.row.all(cell => cell.is_blank()) { continue }
+    cells = reader.decode<Cells>(csv.RecordOptions { trim_cells: true })
+    row = read_row(cells, reader.line) catch mistake { fail Problem.on_line(reader.line, mistake) }
+    rows.push(row)
+  }
+
+  rows
+}
+
+fn read_row(cells: Cells, line: Int) -> Row {
+  if cells.tier.is_empty() { fail Mistake.no_name }
+  volume = read_litres(cells.litres) else fail Mistake.bad_litres
+  if volume == 0 { fail Mistake.bad_litres }
+  evaporation = read_percent(cells.evaporation_percent) else fail Mistake.bad_evaporation
+  if evaporation == all_of_it { fail Mistake.bad_evaporation }
+  max_transfer = read_litres(cells.max_transfer)
+  if max_transfer is none and not cells.max_transfer.is_empty() { fail Mistake.bad_max_transfer }
+  vintages = read_vintages(cells.vintages) else fail Mistake.bad_vintages
+
+  loss =
+    volume.mul_div_decimal(evaporation, all_of_it, :up) else panic("less evaporates than there is")
+  Row { line, name: cells.tier, volume, loss, max_transfer, vintages }
+}
+
+fn read_litres(text: Str) -> Litres? {
+  litres = try Litres.from_decimal(try Hundredths.read(text), :down)
+  if 0 <= litres <= max_volume { litres } else { none }
+}
+
+fn read_percent(text: Str) -> Hundredths? {
+  percent = try Hundredths.read(text.trim_suffix("%"))
+  if 0 <= percent <= all_of_it { percent } else { none }
+}
+
+// Reads "2019", or "2018:40 2019:60".
+fn read_vintages(text: Str) -> List<Vintage>? {
+  var vintages = List<Vintage>()
+  for word in text.words() {
+    (digits, share) = word.cut(':')
+    year = try Year.of(try digits.to_int())
+    vintages.push(Vintage { year, percent: try read_percent(share else "100") })
+  }
+
+  if vintages.is_empty() { none } else { vintages }
+}
+
+// Every tier's blend reaches back to the solera's earliest vintage, so that any two can be mixed.
+fn blend_of(vintages: [Vintage], start: Int, earliest: Int) -> Blend {
+  claim if succeeds {
+    result.whole.value() == all_of_it.units and result.parts.size == start - earliest + 1
+  }
+
+  if vintages.any(vintage => vintage.year >= start) { fail Mistake.vintage_too_new }
+  var parts = List.filled(start - earliest + 1, Nat.zero())
+  for vintage in vintages {
+    age = start - vintage.year
+    parts[age] = parts[age].add(natural(vintage.percent.units))
+  }
+
+  Blend.of(parts, natural(all_of_it.units)) else fail Mistake.not_whole
+}
