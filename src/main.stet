@@ -8,6 +8,7 @@ import system
 import ./advice
 import ./fraction { Years }
 import ./promise { Goal }
+import ./report
 import ./sheet { Sheet, Year }
 import ./solera { Litres, max_volume }
 
@@ -25,6 +26,7 @@ type Count = Int where it >= 1, "has to be at least 1"
 data Options {
   file: cli.FileOrDash,
   age: TargetAge,             // the least average age of the bottled wine
+  years: Count = 15,          // how many years to print
   cases: Count?,              // try this many cases a year, in place of the most
   case_litres: CaseSize = 9,  // the wine in one case
   start: Year?,               // the first bottling, if not the year after the newest vintage
@@ -35,6 +37,7 @@ data Options {
 Options is cli.Cli {
   file as "FILE",
   age as "--age YEARS",
+  years as "--years N",
   cases as "--cases N",
   case_litres as "--case-litres LITRES",
   start as "--start YEAR"
@@ -43,14 +46,19 @@ Options is cli.Cli {
 data Answer { text: Text, can_promise: Bool }
 
 fn answer(cellar: Sheet, options: Options) -> Answer {
-  goal = Goal { age: options.age, years: min_years_judged, case_size: options.case_litres }
+  years_judged = max(options.years, min_years_judged)
+  goal = Goal { age: options.age, years: years_judged, case_size: options.case_litres }
   most = promise.most_cases(cellar.solera, goal)
   var text = advice.recommendation(cellar, goal, most)
   if options.cases is some(asked) and asked != (most else 0) + 1 {
     text.add(advice.verdict(cellar, goal, asked))
   }
 
+  // If nothing can be promised, the forecast shows how the wine ages while none is bottled.
   cases = options.cases else most else 0
+  request = report.Request { cases, case_size: goal.case_size, years: options.years }
+  for section in report.tables(cellar, request) { text.add("\n{section}") }
+
   Answer { text, can_promise: cases > 0 and promise.obstacle(cellar.solera, goal, cases) is none }
 }
 

@@ -71,3 +71,49 @@ test "refuses bad input" with scenarios {
       == refusal("line 2: the vintages' percentages have to add up to exactly 100")
   })
 }
+
+// Two tiers that are half replaced each year, so the figures can be checked by hand.
+const halves = "{header}Young,180,0,,2026\nOld,180,5,,2024\n"
+
+test "prints the transfers and the ages" with scenarios {
+  with_tool(() => {
+    expect run_command("- --age 3 --years 3", input: halves).stdout.starts_with("""
+      Promise up to 9 cases a year (81 L) for an average age of at least 3 years.
+      At 10 cases a year, the wine bottled in 2028 would be too young.
+
+      Yearly transfers in litres, at 9 cases a year
+      Tier   Volume  Evaporates  Gives  Receives
+      Young     180           0     90        90
+      Old       180           9     81        90
+
+      Average age in years at each bottling
+      Year      Young  Old (bottled)
+      2027       1.00           3.00
+      2028       1.50           3.00
+      2029       1.75           3.25
+      Long run   2.00           4.00
+      """)
+  })
+}
+
+test "a short forecast doesn't hide a later dip" with scenarios {
+  with_tool(() => {
+    expect advice_for("tawny --age 8 --years 1") == advice_for("tawny --age 8")
+  })
+}
+
+test "a sealed tier that isn't bottled keeps aging" with scenarios {
+  with_tool(() => {
+    run = run_command("- --age 9", input: "{header}Tank,900,0,,2026")
+    expect run.exit_code == 1 and run.stdout.contains("Long run     keeps aging\n")
+  })
+}
+
+test "there's no forecast if evaporation alone drains a tier" with scenarios {
+  with_tool(() => {
+    run = run_command("- --age 1", input: "{header}Keg,10,0,,2026\nVat,900,2,,2020")
+    expect run.exit_code == 1
+    expect run.stdout.lines()[1..]
+      == ["At 1 case a year, Keg would have to give more than it holds."]
+  })
+}
