@@ -1,6 +1,8 @@
 // The exact mix of vintages in one tier.
 import big { Nat }
-import ./fraction { Fraction, natural }
+import ./fraction { Fraction, natural, quotient }
+
+pub type Percent = Decimal(2)
 
 // Of every `whole` parts of the wine, `parts[age]` are that many years old.
 pub type Blend { pub readonly parts: List<Nat>, pub readonly whole: Nat }
@@ -111,6 +113,45 @@ pub fn Blend.average_age(self) -> Fraction {
 
 // The fraction of the wine that has this age.
 pub fn Blend.share(self, age: Size) -> Fraction { Fraction(@parts[age], @whole) }
+
+// Each age's percentage. Rounding the running total, and not each share, keeps their sum at 100.
+pub fn Blend.percentages(self) -> List<Percent> {
+  claim result.size == @parts.size and result.sum() == 100
+  claim every age in 0..result.size { @is_near(age, result[age]) }
+
+  var percentages = List<Percent>(), total = Nat.zero(), shown: Percent = 0
+  for age, part in @parts {
+    invariant total.value() == parts_under(@parts, age)
+    invariant rounds_to(total.value(), @whole.value(), shown)
+    invariant percentages.size == age and percentages.sum() == shown
+    invariant every younger in 0..age { @is_near(younger, percentages[younger]) }
+
+    total = total.add(part)
+    reached = nearest_percent(total, @whole)
+    percentages.push(reached - shown)
+    shown = reached
+  }
+
+  percentages
+}
+
+// Whether a percentage is less than 0.01 from that age's exact share.
+pub spec fn Blend.is_near(self, age: Int, percent: Percent) -> Bool {
+  require 0 <= age < @parts.size
+
+  -@whole.value() < percent.units * @whole.value() - 10_000 * @parts[age].value() < @whole.value()
+}
+
+spec fn rounds_to(part: Int, whole: Int, percent: Percent) -> Bool {
+  -whole < 2 * (percent.units * whole - 10_000 * part) <= whole
+}
+
+fn nearest_percent(part: Nat, whole: Nat) -> Percent {
+  claim rounds_to(part.value(), whole.value(), result)
+
+  units = quotient(natural(20_000).mul(part).add(whole), natural(2).mul(whole))
+  Percent.units(Int(units.to_u64() else panic("a part is at most the whole")))
+}
 
 proof fn totals_of_new_wine(parts: [Nat], age: Int) {
   require 1 <= age <= parts.size, every older in 1..parts.size { parts[older].value() == 0 }

@@ -23,3 +23,8 @@ test "wine is topped up with new wine, and then ages" {
   expect later.shares() == "0 1/4 0 3/4"
   expect later.average_age().exact_text() == "5/2"
 }
+
+test "thirds are rounded so that they still total 100" {
+  thirds = Blend.of([1, 0, 1, 1].map(part => natural(part)), natural(3)) else panic("they sum to 3")
+  expect thirds.percentages() == [33.33, 0, 33.34, 33.33]
+}

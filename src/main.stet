@@ -30,6 +30,7 @@ data Options {
   cases: Count?,              // try this many cases a year, in place of the most
   case_litres: CaseSize = 9,  // the wine in one case
   start: Year?,               // the first bottling, if not the year after the newest vintage
+  exact: Bool,                // print the last year's mix as exact fractions
 }
   where (cases else 1) * case_litres.units <= max_volume.units,
     "--cases is more than any tier can hold"
@@ -56,7 +57,13 @@ fn answer(cellar: Sheet, options: Options) -> Answer {
 
   // If nothing can be promised, the forecast shows how the wine ages while none is bottled.
   cases = options.cases else most else 0
-  request = report.Request { cases, case_size: goal.case_size, years: options.years }
+  request = report.Request {
+    cases,
+    case_size: goal.case_size,
+    years: options.years,
+    is_exact: options.exact,
+  }
+
   for section in report.tables(cellar, request) { text.add("\n{section}") }
 
   Answer { text, can_promise: cases > 0 and promise.obstacle(cellar.solera, goal, cases) is none }

@@ -117,3 +117,36 @@ test "there's no forecast if evaporation alone drains a tier" with scenarios {
       == ["At 1 case a year, Keg would have to give more than it holds."]
   })
 }
+
+test "prints the last year's mix" with scenarios {
+  with_tool(() => {
+    expect run_command("- --age 3 --years 3", input: halves).stdout.ends_with("""
+      Vintage mix in 2029, in percent
+      Vintage   Young  Old (bottled)
+      2024          -          25.00
+      2026      25.00          50.00
+      2027      25.00          25.00
+      2028      50.00              -
+      Total    100.00         100.00
+
+      """)
+  })
+}
+
+test "prints the mix as exact fractions" with scenarios {
+  with_tool(() => {
+    run = run_command("- --age 3 --years 2 --cases 2 --start 2030 --exact", input: halves)
+    expect run.stdout.ends_with("""
+      Exact vintage mix in 2031
+      Young  2026          17/20
+      Young  2030          3/20
+      Young  average age   22/5
+      Young  long-run age  20/3
+      Old    2024          17/20
+      Old    2026          3/20
+      Old    average age   67/10
+      Old    long-run age  40/3
+
+      """)
+  })
+}
