@@ -1,0 +1,27 @@
+#!/bin/sh
+# Runs the built program, $PROGRAM, on the largest volumes and on a long forecast.
+set -eu
+
+header=tier,litres,evaporation_percent,max_transfer,vintages
+
+expect_line() {
+  grep -qE -- "$1" out || { echo "expected '$1', but the output began: $(head -2 out)"; exit 1; }
+}
+
+# The largest tiers, the smallest case and the widest span of vintages. Three billion litres settle
+# at 900 years if 3,333,333.333333… litres are drawn.
+printf '%s\n' "$header" A,1000000000,0,,1000 B,1000000000,0,,9999 C,1000000000,0,,9000 > extreme.csv
+"$PROGRAM" extreme.csv --age 900 --case-litres 0.000001 > out
+expect_line '^Promise up to 3,333,333,333,333 cases'
+
+# Volumes with few common factors make the longest fractions.
+echo "$header" > deep.csv
+for tier in $(seq 1 20); do
+  echo "Tier $tier,$((999999999 - tier * 7919)).37,0.37,,$((2027 - tier * 2))" >> deep.csv
+done
+"$PROGRAM" - --age 30 --years 150 < deep.csv > out
+expect_line '^Total( +100\.00){20}$'
+
+# All 150 bottlings and the long run meet the target.
+old_enough=$(sed -n '/^Year /,/^Long run/p' out | awk 'NR > 1 && $NF >= 30' | wc -l)
+[ "$old_enough" -eq 151 ] || { echo "only $old_enough of 151 ages meet the target"; exit 1; }
