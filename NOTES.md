@@ -19,3 +19,15 @@
 5. The wine is never younger than the age that I'm shown.
 
 ## Other rules
+- The target is for the bottled wine, from the very first bottling, and a tie meets it. If the wine
+  is too young at first, nothing is promised.
+- If nothing can be promised, the forecast is for bottling nothing and only making up evaporation.
+- A draw that the tiers can't supply gets its reason, and no forecast.
+- If several things rule a count out, one is named: a shortage (in the oldest tier that has one),
+  else the long run, else the first year that's too young.
+- `--start` takes the tiers to be full and as listed in that year. It adds no transfers before it.
+- In the mix, a dash means none of a vintage, and 0.00 means a trace.
+- A tier holds at most a billion litres. Volumes, percentages and the target have at most two
+  decimals, and more are refused, never rounded. A year has four digits.
+- The CSV has commas between cells and a point in numbers. Its columns may be in any order or case.
+  Other columns and empty rows are ignored, and a vintage that's named twice has both its shares.
