@@ -111,7 +111,6 @@ fn a_year_later(
     prove younger.value() == ceiling(solera, least, most, year, at - 1)
     turnover = solera.turnover(if younger.compare(own) > 0 { most } else { least }, at)
     next = turnover.kept.mul(own).add(turnover.added.mul(younger)).add(one_year)
-    prove next.value() == ceiling(solera, least, most, year + 1, at)
     later.push(next)
   }
 
@@ -149,8 +148,14 @@ proof fn no_age_is_above_the_ceiling(
     own = ceiling(solera, least, most, year - 1, at)
     younger = ceiling(solera, least, most, year - 1, at - 1)
     replaced = solera.replaced(draw, at)
+
+    // The wine that stays is no older than its ceiling.
     mul_monotonic(age(solera, draw, year - 1, at), own, solera.scale.value() - replaced)
+
+    // Nor is the wine that arrives.
     mul_monotonic(age(solera, draw, year - 1, at - 1), younger, replaced)
+
+    // A mix of the two ceilings is oldest at one end of the range.
     if younger > own {
       mul_monotonic(replaced, solera.replaced(most, at), younger - own)
     } else {

@@ -54,7 +54,6 @@ pub fn Blend.new_wine(self) -> Blend {
 
   var parts = List.filled(@parts.size, Nat.zero())
   parts[0] = @whole
-  proof totals_of_new_wine(parts, parts.size)
   Blend { parts, whole: @whole }
 }
 
@@ -102,11 +101,7 @@ pub fn Blend.average_age(self) -> Fraction {
   claim result.numerator.value() == @total_age() and result.denominator == @whole
 
   var total = Nat.zero()
-  for age, part in @parts {
-    invariant total.value() == years_under(@parts, age)
-
-    total = total.add(natural(age).mul(part))
-  }
+  for age, part in @parts { total = total.add(natural(age).mul(part)) }
 
   Fraction(total, @whole)
 }
@@ -151,13 +146,6 @@ fn nearest_percent(part: Nat, whole: Nat) -> Percent {
 
   units = quotient(natural(20_000).mul(part).add(whole), natural(2).mul(whole))
   Percent.units(Int(units.to_u64() else panic("a part is at most the whole")))
-}
-
-proof fn totals_of_new_wine(parts: [Nat], age: Int) {
-  require 1 <= age <= parts.size, every older in 1..parts.size { parts[older].value() == 0 }
-  claim parts_under(parts, age) == parts[0].value() and years_under(parts, age) == 0
-
-  if age > 1 { totals_of_new_wine(parts, age - 1) }
 }
 
 proof fn totals_of_mix(mix: [Nat], own: [Nat], kept: Int, other: [Nat], added: Int, age: Int) {

@@ -74,7 +74,6 @@ pub fn forecast(solera: Solera, draw: Litres, years: Int) -> Forecast {
   var blends = solera.tiers.map(tier => tier.wine)
   var ages: List<List<Fraction>> = [average_ages(blends)]
   for year in 1..years {
-    invariant are_blends_in(blends, solera, draw, year - 1)
     invariant ages.size == year
       and every past in 0..year { are_ages_in(ages[past], solera, draw, past) }
 

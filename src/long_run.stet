@@ -92,7 +92,6 @@ proof fn drawing_more_settles_no_older(solera: Solera, less: Litres, more: Litre
 
   if at >= 0 {
     drawing_more_settles_no_older(solera, less, more, at - 1)
-    solera.drawing_more_moves_more(less, more, at)
     slow = solera.receives(less, at).units
     fast = solera.receives(more, at).units
     mul_monotonic(

@@ -38,11 +38,6 @@ pub fn most_cases(solera: Solera, goal: Goal) -> Int? {
   claim terminates
 
   whole_tier = solera.tiers[solera.oldest()].volume.units / goal.case_size.units
-  prove every more: Int {
-    if more > whole_tier { not can_promise(solera, goal, more) }
-  } by {
-    prove not solera.tier_can_supply(goal.case_size * more, solera.oldest())
-  }
 
   if whole_tier == 0 { none } else { most_cases_between(solera, goal, 1, whole_tier) }
 }

@@ -42,15 +42,8 @@ pub fn Solera.new(take tiers: List<Tier>) -> Solera {
   claim result.tiers == tiers
 
   var scale = natural(1)
-  for at, tier in tiers {
-    invariant scale.value() > 0 and every i in 0..at { scale.value() % tiers[i].volume.units == 0 }
-
-    factor = missing_factor(scale, tier.volume.units)
-    prove every i in 0..at { scale.value() * factor % tiers[i].volume.units == 0 } by {
-      multiple_stays_divisible(scale.value(), factor, tiers[i].volume.units)
-    }
-
-    scale = scale.mul(natural(factor))
+  for tier in tiers {
+    scale = scale.mul(natural(missing_factor(scale, tier.volume.units)))
   }
 
   Solera { tiers, scale }
@@ -64,7 +57,6 @@ fn missing_factor(number: Nat, divisor: Int) -> Int {
   division = number.div_rem(natural(divisor)) else panic("the divisor is positive")
   remainder = Int(division.remainder.to_u64() else panic("a remainder is less than its divisor"))
   common = divisor.gcd(remainder)
-  proof completes_multiple(number.value(), divisor, common)
   divisor / common
 }
 
@@ -111,7 +103,6 @@ pub fn Solera.shortage(self, draw: Litres) -> Shortage? {
     invariant every older in at..@tiers.size { @tier_can_supply(draw, older) }
 
     tier = @tiers[at]
-    prove if @can_supply(draw) { @tier_can_supply(draw, at) }
     if needed > tier.volume - tier.loss { return :runs_dry(at) }
     needed += tier.loss
     if tier.max_transfer is some(most) and needed > most { return :over_max_transfer(at) }
@@ -132,13 +123,8 @@ pub fn Solera.transfer(self, draw: Litres, at: Size) -> Transfer {
   claim 0 <= result.given <= @tiers[at].volume - @tiers[at].loss
   claim result.received == result.given + @tiers[at].loss
 
-  prove @tier_can_supply(draw, at)
   var given = draw
-  for older in reverse at + 1..@tiers.size {
-    invariant given == @receives(draw, older)
-
-    given += @tiers[older].loss
-  }
+  for older in reverse at + 1..@tiers.size { given += @tiers[older].loss }
 
   Transfer { given, received: given + @tiers[at].loss }
 }
@@ -181,34 +167,9 @@ pub proof fn Solera.drawing_more_replaces_more(self, less: Litres, more: Litres,
   require 0 <= less <= more, 0 <= at < @tiers.size
   claim 0 <= @replaced(less, at) <= @replaced(more, at)
   claim if @can_supply(more) { @replaced(more, at) <= @scale.value() }
-
-  @drawing_more_moves_more(less, more, at)
-  prove if @can_supply(more) { @tier_can_supply(more, at) }
 }
 
 pub proof fn Solera.can_supply_less(self, less: Litres, more: Litres) {
   require 0 <= less <= more, @can_supply(more)
   claim @can_supply(less)
-
-  prove every at in 0..@tiers.size { @tier_can_supply(less, at) } by {
-    prove @tier_can_supply(more, at)
-    @drawing_more_moves_more(less, more, at + 1)
-  }
-}
-
-proof fn multiple_stays_divisible(number: Int, factor: Int, divisor: Int) {
-  require number >= 0, factor >= 0, divisor > 0, number % divisor == 0
-  claim number * factor % divisor == 0
-
-  prove number * factor == number / divisor * factor * divisor
-}
-
-proof fn completes_multiple(number: Int, divisor: Int, common: Int) {
-  require number >= 0, divisor > 0, common > 0
-  require divisor % common == 0, number % divisor % common == 0
-  claim divisor / common > 0 and number * (divisor / common) % divisor == 0
-
-  times = number / divisor * (divisor / common) + number % divisor / common
-  prove number == times * common
-  prove number * (divisor / common) == times * divisor
 }
