@@ -1,5 +1,5 @@
 // How many cases can be promised every year.
-import ./age_ceiling { is_old_enough_in, too_young_year }
+import ./age_bounds { is_old_enough_in, too_young_year }
 import ./fraction { Years }
 import ./long_run { drawing_less_keeps_the_target, settled_age, settles_old_enough }
 import ./solera { Litres, Shortage, Solera }

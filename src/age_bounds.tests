@@ -15,3 +15,12 @@ test "a range is only ruled out if every draw in it is" {
   expect too_young_year(solera, 30, 100, 9, 3) == 1
   expect too_young_year(solera, 10, 100, 9, 3) is none
 }
+
+test "a range is only cleared if every draw in it is" {
+  // As above, the second bottling is 11 - 9p years old, which is 10 at a draw of 11.11… litres.
+  solera = Solera([tier(100, 40), tier(100, 1), tier(100, 10)])
+  expect is_surely_old_enough(solera, 1, 10, 10, 2)
+  expect not is_surely_old_enough(solera, 1, 11.12, 10, 2)
+  expect is_surely_old_enough(solera, 11.11, 11.11, 10, 3)
+  expect not is_surely_old_enough(solera, 11.12, 11.12, 10, 3)
+}
