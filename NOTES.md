@@ -10,6 +10,9 @@
 - **What about the years between the forecast and the long run?** The age can dip there and then
   recover. So a draw is judged over 100 years even if fewer are printed. That can recommend fewer
   cases than the printed years and the settled age alone would allow.
+- **What should be recommended if the most cases work, but some smaller number doesn't?** That can
+  happen when an early tier holds very old wine and loses much of it to evaporation. The most is
+  still recommended, but as "exactly N" or "M to N", and never as "up to N".
 
 ## Rules that must always hold
 1. The vintage fractions in every tier always sum to exactly one.
@@ -17,10 +20,13 @@
 3. A recommended draw meets my age target in every forecast year and in the long run.
 4. I couldn't promise more whole cases than it recommends.
 5. The wine is never younger than the age that I'm shown.
+6. Every count that it offers is safe, so "up to N cases" means that any smaller number is safe too.
 
 ## Other rules
 - The target is for the bottled wine, from the very first bottling, and a tie meets it. If the wine
   is too young at first, nothing is promised.
+- An offer runs down from the most cases to just above the first count that fails, whose reason is
+  given too. Counts below that one may work, and `--cases` tells.
 - If nothing can be promised, the forecast is for bottling nothing and only making up evaporation.
 - A draw that the tiers can't supply gets its reason, and no forecast.
 - If several things rule a count out, one is named: a shortage (in the oldest tier that has one),

@@ -1,23 +1,36 @@
 // Says what can be promised, and what stands in the way of more.
 import printf
-import ./promise { Goal, Obstacle, obstacle }
+import ./promise { Goal, Obstacle, Offer, obstacle }
 import ./sheet { Sheet }
 import ./solera { Litres }
 
-// `most` is the most cases that can be promised, if any can.
-pub fn recommendation(sheet: Sheet, goal: Goal, most: Int?) -> Text {
-  age = goal.age.text().without_trailing_zeros()
-  target = "an average age of at least {age} {if goal.age == 1 { "year" } else { "years" }}"
-  headline = if most is some(cases) {
-    "Promise up to {yearly(cases)} ({litres_text(goal.case_size * cases)} L) for {target}."
-  } else {
-    "No cases can be promised for {target}."
-  }
+// The offer, why the counts on either side of it fail, and a verdict on the count that was asked
+// for.
+pub fn recommendation(sheet: Sheet, goal: Goal, offer: Offer?, asked: Int?) -> Text {
+  var counts: List<Int> = [(offer?.most else 0) + 1]
+  if offer is some(range) and range.fewest > 1 { counts.push(range.fewest - 1) }
+  if asked is some(cases) { counts.push_unique(cases) }
 
-  "{headline}\n{verdict(sheet, goal, (most else 0) + 1)}"
+  "{headline(goal, offer)}\n{counts.map(cases => verdict(sheet, goal, cases)).join("")}"
 }
 
-pub fn verdict(sheet: Sheet, goal: Goal, cases: Int) -> Text {
+fn headline(goal: Goal, offer: Offer?) -> Text {
+  age = goal.age.text().without_trailing_zeros()
+  target = "an average age of at least {age} {if goal.age == 1 { "year" } else { "years" }}"
+  some(Offer { fewest, most }) = offer else return "No cases can be promised for {target}."
+  litres = litres_text(goal.case_size * most)
+  amount = if fewest == 1 {
+    "up to {yearly(most)} ({litres} L)"
+  } else if fewest == most {
+    "exactly {yearly(most)} ({litres} L)"
+  } else {
+    "{fewest.with_commas()} to {yearly(most)} ({litres_text(goal.case_size * fewest)} to {litres} L)"
+  }
+
+  "Promise {amount} for {target}."
+}
+
+fn verdict(sheet: Sheet, goal: Goal, cases: Int) -> Text {
   found = obstacle(sheet.solera, goal, cases) else return "At {yearly(cases)}, the target is met.\n"
   "At {yearly(cases)}, {describe(found, sheet)}.\n"
 }

@@ -49,14 +49,11 @@ data Answer { text: Text, can_promise: Bool }
 fn answer(cellar: Sheet, options: Options) -> Answer {
   years_judged = max(options.years, min_years_judged)
   goal = Goal { age: options.age, years: years_judged, case_size: options.case_litres }
-  most = promise.most_cases(cellar.solera, goal)
-  var text = advice.recommendation(cellar, goal, most)
-  if options.cases is some(asked) and asked != (most else 0) + 1 {
-    text.add(advice.verdict(cellar, goal, asked))
-  }
+  offer = promise.best_offer(cellar.solera, goal)
+  var text = advice.recommendation(cellar, goal, offer, options.cases)
 
   // If nothing can be promised, the forecast shows how the wine ages while none is bottled.
-  cases = options.cases else most else 0
+  cases = options.cases else offer?.most else 0
   request = report.Request {
     cases,
     case_size: goal.case_size,

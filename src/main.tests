@@ -1,5 +1,5 @@
 // These tests run the real main on a simulated machine.
-import server/scenarios { CommandResult, run_command }
+import server/scenarios { CommandResult, run_command, write_file }
 
 const tawny: Str = embed "../examples/cape-tawny.csv"
 const header = "tier,litres,evaporation_percent,max_transfer,vintages\n"
@@ -52,6 +52,35 @@ test "judges the manager's own count" with scenarios {
   with_tool(() => {
     (code, text) = advice_for("tawny --age 8 --cases {cases}")
     expect code == exit_code and text.lines()[2] == verdict
+  })
+}
+
+// A loses its old wine quickly, so a middling draw doesn't move enough of it into B before B's
+// young wine is bottled. The smallest draws are safe again.
+test "doesn't say \"up to\" if a smaller count would miss the target" with scenarios {
+  with_tool(() => {
+    write_file("a", "{header}A,900,80,,1727\nB,900,0,,2026\nC,90,0,,1927")
+    expect advice_for("a --age 22 --cases 2")
+      == (
+        0,
+        """
+          Promise exactly 5 cases a year (45 L) for an average age of at least 22 years.
+          At 6 cases a year, the wine would be too young in the long run.
+          At 4 cases a year, the wine bottled in 2035 would be too young.
+          At 2 cases a year, the target is met.
+          """,
+      )
+
+    write_file("b", "{header}A,9000,80,,1726\nB,4500,0,,2006\nC,180,10,,1826")
+    expect advice_for("b --age 33 --start 2026 --cases 12")
+      == (
+        1,
+        """
+          Promise 13 to 14 cases a year (117 to 126 L) for an average age of at least 33 years.
+          At 15 cases a year, the wine would be too young in the long run.
+          At 12 cases a year, the wine bottled in 2031 would be too young.
+          """,
+      )
   })
 }
 

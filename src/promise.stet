@@ -1,5 +1,5 @@
 // How many cases can be promised every year.
-import ./age_bounds { is_old_enough_in, too_young_year }
+import ./age_bounds { is_old_enough_in, is_surely_old_enough, stays_old_enough, too_young_year }
 import ./fraction { Years }
 import ./long_run { drawing_less_keeps_the_target, settled_age, settles_old_enough }
 import ./solera { Litres, Shortage, Solera }
@@ -15,7 +15,7 @@ pub spec fn can_promise(solera: Solera, goal: Goal, cases: Int) -> Bool {
   draw = goal.case_size * cases
   solera.can_supply(draw)
     and settles_old_enough(solera, draw, goal.age)
-    and every year in 0..goal.years { is_old_enough_in(solera, draw, goal.age, year) }
+    and stays_old_enough(solera, draw, goal.age, goal.years)
 }
 
 pub type Obstacle = shortage(Shortage) | settles_too_young | too_young_in(Int)
@@ -28,8 +28,66 @@ pub fn obstacle(solera: Solera, goal: Goal, cases: Int) -> Obstacle? {
   shared_obstacle(solera, goal, cases, cases)
 }
 
+// The counts of cases to recommend. `fewest` is nearly always 1, but a small draw can fail where a
+// larger one doesn't: old wine in an early tier may evaporate before that draw has moved it along.
+pub data Offer { fewest: Int, most: Int } where 1 <= fewest <= most
+
+// Every count in the offer can be promised, but no larger one can, and nor can the one below it.
+pub spec fn is_best_offer(offer: Offer?, solera: Solera, goal: Goal) -> Bool {
+  (every more: Int {
+    if more > (offer?.most else 0) { not can_promise(solera, goal, more) }
+  })
+    and if offer is some(range) {
+      (every cases in range.fewest..=range.most { can_promise(solera, goal, cases) })
+        and (range.fewest == 1 or not can_promise(solera, goal, range.fewest - 1))
+    } else {
+      true
+    }
+}
+
+// Returns none if no count can be promised.
+pub fn best_offer(solera: Solera, goal: Goal) -> Offer? {
+  claim is_best_offer(result, solera, goal)
+  claim terminates
+
+  most = try most_cases(solera, goal)
+  Offer { fewest: (last_refused_between(solera, goal, 1, most) else 0) + 1, most }
+}
+
+// The largest count from `low` to `high` that can't be promised. Only a dip in the age can rule one
+// out, since `high` has no shortage and settles old enough.
+fn last_refused_between(solera: Solera, goal: Goal, low: Int, high: Int) -> Int? {
+  require 1 <= low <= high
+  proved require solera.can_supply(goal.case_size * high)
+  proved require settles_old_enough(solera, goal.case_size * high, goal.age)
+  decreases high - low
+  claim if result is some(cases) {
+    low <= cases <= high and not can_promise(solera, goal, cases)
+  }
+
+  claim every more in low..=high {
+    if more > (result else 0) { can_promise(solera, goal, more) }
+  }
+
+  least = goal.case_size * low
+  most = goal.case_size * high
+  prove every cases in low..=high {
+    solera.can_supply(goal.case_size * cases)
+      and settles_old_enough(solera, goal.case_size * cases, goal.age)
+  } by {
+    solera.can_supply_less(goal.case_size * cases, most)
+    drawing_less_keeps_the_target(solera, goal.case_size * cases, most, goal.age)
+  }
+
+  if is_surely_old_enough(solera, least, most, goal.age, goal.years) { return none }
+  if low == high { return low }
+  middle = low + (high - low) / 2
+  last_refused_between(solera, goal, middle + 1, high)
+    else last_refused_between(solera, goal, low, middle)
+}
+
 // The most whole cases that can be promised, or none if not even one can.
-pub fn most_cases(solera: Solera, goal: Goal) -> Int? {
+fn most_cases(solera: Solera, goal: Goal) -> Int? {
   claim if result is some(cases) { cases >= 1 and can_promise(solera, goal, cases) }
   claim every more: Int {
     if more > (result else 0) { not can_promise(solera, goal, more) }

@@ -30,19 +30,29 @@ test "nothing is promised of wine that starts too young, or of less than a case"
   expect most_cases(Solera([tier(8, 9)]), goal(1)) is none
 }
 
+test "an offer stops above the largest smaller count that fails" {
+  solera = Solera([tier(900, 300, loss: 720), tier(900, 1), tier(90, 100)])
+  expect [1, 2, 3, 4, 5, 6].filter(cases => obstacle(solera, goal(22), cases) is none) == [1, 2, 5]
+  expect best_offer(solera, goal(22)) == Offer { fewest: 5, most: 5 }
+  expect best_offer(solera, goal(10)) == Offer { fewest: 1, most: 9 }
+}
+
 type QuarterYears = Int where 0 <= it <= 60
 
 test "matches a forecast of every count" (tiers: SmallTiers, quarters: QuarterYears) {
   solera = small_solera(tiers)
   age = Years.units(25 * quarters)
-  var best: Int? = none
+  var best: Offer? = none
   for cases in 1..=60 {
     draw = Litres(cases)
     if solera.shortage(draw) is not none { continue }
     var bottled = forecast(solera, draw, 6).ages.map(year => year[solera.oldest()])
     bottled.push(settled_age(solera, draw, solera.oldest()) else panic("wine is drawn"))
-    if bottled.all(average => average.is_at_least(age)) { best = cases }
+    if bottled.all(average => average.is_at_least(age)) {
+      fewest = if best is some(run) and run.most == cases - 1 { run.fewest } else { cases }
+      best = Offer { fewest, most: cases }
+    }
   }
 
-  expect most_cases(solera, Goal { age, years: 6, case_size: 1 }) == best
+  expect best_offer(solera, Goal { age, years: 6, case_size: 1 }) == best
 }

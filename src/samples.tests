@@ -6,13 +6,8 @@ import ./solera { Litres, Solera, Tier }
 pub type StartingAge = Int where 1 <= it <= 40
 
 // A tier that starts with a single vintage.
-pub fn tier(
-  volume: Litres,
-  age: StartingAge,
-  loss: Litres = 0,
-  max_transfer: Litres? = none,
-) -> Tier {
-  parts = List.filled_by(41, years => natural(if years == age { 1 } else { 0 }))
+pub fn tier(volume: Litres, age: Size, loss: Litres = 0, max_transfer: Litres? = none) -> Tier {
+  parts = List.filled_by(301, years => natural(if years == age { 1 } else { 0 }))
   wine = Blend.of(parts, natural(1)) else panic("one part is the whole")
   Tier { name: "tier", volume, loss, max_transfer, wine }
 }
