@@ -62,14 +62,17 @@ pub data Forecast {
   last_blends: List<Blend>,    // by tier
 }
 
+// The ages that come from following the vintages are those of the recurrence.
+pub spec fn is_forecast(future: Forecast, solera: Solera, draw: Litres, years: Int) -> Bool {
+  future.ages.size == years
+    and (every year in 0..years { are_ages_in(future.ages[year], solera, draw, year) })
+    and are_blends_in(future.last_blends, solera, draw, years - 1)
+}
+
 pub fn forecast(solera: Solera, draw: Litres, years: Int) -> Forecast {
   require years >= 1
   proved require solera.can_supply(draw)
-
-  // The ages that come from following the vintages are those of the recurrence.
-  claim result.ages.size == years
-  claim every year in 0..years { are_ages_in(result.ages[year], solera, draw, year) }
-  claim are_blends_in(result.last_blends, solera, draw, years - 1)
+  claim is_forecast(result, solera, draw, years)
 
   var blends = solera.tiers.map(tier => tier.wine)
   var ages: List<List<Fraction>> = [average_ages(blends)]

@@ -35,15 +35,19 @@ pub spec fn settles_old_enough(solera: Solera, draw: Litres, target: Years) -> B
   100 * numerator(solera, draw, oldest) >= target.units * denominator(solera, draw, oldest)
 }
 
+pub spec fn is_settled_age(settled: Fraction?, solera: Solera, draw: Litres, at: Int) -> Bool {
+  require at < solera.tiers.size
+
+  age = settled else return denominator(solera, draw, at) == 0
+  age.numerator.value() == numerator(solera, draw, at)
+    and age.denominator.value() == denominator(solera, draw, at)
+}
+
 // Returns none for a tier that receives no wine, since it goes on aging forever.
 pub fn settled_age(solera: Solera, draw: Litres, at: Size) -> Fraction? {
   require at < solera.tiers.size
   proved require solera.can_supply(draw)
-  claim (result is none) == (denominator(solera, draw, at) == 0)
-  claim if result is some(age) {
-    age.numerator.value() == numerator(solera, draw, at)
-      and age.denominator.value() == denominator(solera, draw, at)
-  }
+  claim is_settled_age(result, solera, draw, at)
 
   var top = natural(0), bottom = natural(1)
   for tier in 0..at + 1 {

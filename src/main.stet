@@ -6,64 +6,16 @@ import cli
 import io
 import system
 import ./advice
-import ./fraction { Years }
-import ./promise { Goal }
+import ./options { Options }
+import ./plan { Plan }
 import ./report
-import ./sheet { Sheet, Year }
-import ./solera { Litres, max_volume }
+import ./sheet { Sheet }
 
-// The age can dip after the printed years and recover later, so a promise is judged for longer.
-const min_years_judged = 100
+fn answer(cellar: Sheet, chosen: Plan, options: Options) -> Text {
+  var text = advice.recommendation(cellar, chosen.goal, chosen.offer, options.cases)
+  for section in report.tables(cellar, chosen, options.exact) { text.add("\n{section}") }
 
-type TargetAge = Years where it >= 0, "can't be negative"
-type CaseSize = Litres where 0 < it <= max_volume, "has to be above 0, and at most 1000000000"
-type Count = Int where it >= 1, "has to be at least 1"
-
-// Forecasts the ages in a solera, and finds the most cases that can be promised each year.
-//
-// FILE is a CSV with a row for each tier, youngest first, and the columns
-// tier,litres,evaporation_percent,max_transfer,vintages
-data Options {
-  file: cli.FileOrDash,
-  age: TargetAge,             // the least average age of the bottled wine
-  years: Count = 15,          // how many years to print
-  cases: Count?,              // try this many cases a year, in place of the most
-  case_litres: CaseSize = 9,  // the wine in one case
-  start: Year?,               // the first bottling, if not the year after the newest vintage
-  exact: Bool,                // print the last year's mix as exact fractions
-}
-  where (cases else 1) * case_litres.units <= max_volume.units,
-    "--cases is more than any tier can hold"
-
-Options is cli.Cli {
-  file as "FILE",
-  age as "--age YEARS",
-  years as "--years N",
-  cases as "--cases N",
-  case_litres as "--case-litres LITRES",
-  start as "--start YEAR"
-}
-
-data Answer { text: Text, can_promise: Bool }
-
-fn answer(cellar: Sheet, options: Options) -> Answer {
-  years_judged = max(options.years, min_years_judged)
-  goal = Goal { age: options.age, years: years_judged, case_size: options.case_litres }
-  offer = promise.best_offer(cellar.solera, goal)
-  var text = advice.recommendation(cellar, goal, offer, options.cases)
-
-  // If nothing can be promised, the forecast shows how the wine ages while none is bottled.
-  cases = options.cases else offer?.most else 0
-  request = report.Request {
-    cases,
-    case_size: goal.case_size,
-    years: options.years,
-    is_exact: options.exact,
-  }
-
-  for section in report.tables(cellar, request) { text.add("\n{section}") }
-
-  Answer { text, can_promise: cases > 0 and promise.obstacle(cellar.solera, goal, cases) is none }
+  text
 }
 
 fn read_sheet(options: Options) -> Sheet {
@@ -78,12 +30,25 @@ fn report_error(exit_code: u8, message: Str) -> u8 {
 }
 
 fn main() -> u8 {
+  claim before read_sheet(used) {
+    any cli.read<Options>(_, _, _, _, _) returned given { used == given }
+  }
+
+  // What's printed, and the exit code, come from the plan for that sheet and those options.
+  claim every read_sheet(given) returned read {
+    if result != 3 {
+      io.printed() == answer(read, plan.make(read.solera, given), given)
+        and result == if plan.make(read.solera, given).is_safe { 0 } else { 1 }
+    }
+  }
+
   options = cli.read<Options>("solera") catch e { return cli.report(e) }
   cellar = read_sheet(options) catch e { return report_error(2, "{e}") }
-  reply = answer(cellar, options)
-  io.with_stdout(add => add(reply.text)) catch e {
+  chosen = plan.make(cellar.solera, options)
+  text = answer(cellar, chosen, options)
+  io.with_stdout(add => add(text)) catch e {
     return report_error(3, "the output is incomplete: {e}")
   }
 
-  if reply.can_promise { 0 } else { 1 }
+  if chosen.is_safe { 0 } else { 1 }
 }

@@ -131,6 +131,28 @@ test "a short forecast doesn't hide a later dip" with scenarios {
   })
 }
 
+// At 33 cases a year these settle above 90 years, but only after a long, slow dip below it. The
+// older the wine that C starts with, the later that comes.
+fn late_dip(vintage: Int) -> Text {
+  "{header}A,9000,0,,2026\nB,9000,0,,1926\nC,9000,0,,{vintage}"
+}
+
+test "judges 100 years, or all the printed years if there are more" with scenarios {
+  (vintage, years, most, reason) = each(
+    (1933, 15, 32, "the wine bottled in 2126 would be too young"),  // the 100th bottling
+    (1932, 100, 33, "the wine would be too young in the long run"),
+    (1932, 101, 32, "the wine bottled in 2127 would be too young"),
+    (1900, 15, 33, "the wine would be too young in the long run"),
+    (1900, 150, 32, "the wine bottled in 2158 would be too young"),
+  )
+  with_tool(() => {
+    write_file("dip", late_dip(vintage))
+    (code, text) = advice_for("dip --age 90 --years {years}")
+    expect code == 0 and text.starts_with("Promise up to {most} cases a year")
+    expect text.lines()[1..] == ["At {most + 1} cases a year, {reason}."]
+  })
+}
+
 test "a sealed tier that isn't bottled keeps aging" with scenarios {
   with_tool(() => {
     run = run_command("- --age 9", input: "{header}Tank,900,0,,2026")

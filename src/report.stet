@@ -2,41 +2,33 @@
 import unicode { Align }
 import ./advice { litres_text, yearly }
 import ./blend { Blend }
-import ./forecast { Forecast }
-import ./long_run { settled_age }
+import ./plan { Outlook, Plan }
 import ./sheet { Sheet }
-import ./solera { Litres, Solera }
+import ./solera { Solera, Transfer }
 
 const never_settles = "keeps aging"
 
-pub data Request { cases: Int, case_size: Litres, years: Int, is_exact: Bool }
-  where cases >= 0 and case_size > 0 and years >= 1
-
 // Returns no tables if the tiers can't supply the draw.
-pub fn tables(sheet: Sheet, request: Request) -> List<Text> {
-  draw = request.case_size * request.cases
-  if sheet.solera.shortage(draw) is not none { return [] }
-  future = forecast.forecast(sheet.solera, draw, request.years)
-  last_year = sheet.start + request.years - 1
-  mix = if request.is_exact {
-    "Exact vintage mix in {last_year}\n{exact_mix(sheet.solera, draw, future.last_blends, last_year)}"
+pub fn tables(sheet: Sheet, chosen: Plan, is_exact: Bool) -> List<Text> {
+  outlook = chosen.outlook else return []
+  last_year = sheet.start + outlook.future.ages.size - 1
+  mix = if is_exact {
+    "Exact vintage mix in {last_year}\n{exact_mix(sheet.solera, outlook, last_year)}"
   } else {
-    "Vintage mix in {last_year}, in percent\n{mix_table(sheet.solera, future.last_blends, last_year)}"
+    "Vintage mix in {last_year}, in percent\n{mix_table(sheet.solera, outlook.future.last_blends, last_year)}"
   }
 
   [
-    "Yearly transfers in litres, at {yearly(request.cases)}\n{transfer_table(sheet.solera, draw)}",
-    "Average age in years at each bottling\n{age_table(sheet, draw, future)}",
+    "Yearly transfers in litres, at {yearly(chosen.cases)}\n{transfer_table(sheet.solera, outlook.transfers)}",
+    "Average age in years at each bottling\n{age_table(sheet, outlook)}",
     mix,
   ]
 }
 
-fn transfer_table(solera: Solera, draw: Litres) -> Text {
-  proved require solera.can_supply(draw)
-
+fn transfer_table(solera: Solera, transfers: [Transfer]) -> Text {
   var rows: List<List<Text>> = [["Tier", "Volume", "Evaporates", "Gives", "Receives"]]
   for at, tier in solera.tiers {
-    transfer = solera.transfer(draw, at)
+    transfer = transfers[at]
     amounts = [tier.volume, tier.loss, transfer.given, transfer.received]
     rows.push(row(tier.name, amounts.map(litres_text)))
   }
@@ -44,16 +36,15 @@ fn transfer_table(solera: Solera, draw: Litres) -> Text {
   lay_out(rows)
 }
 
-fn age_table(sheet: Sheet, draw: Litres, future: Forecast) -> Text {
-  proved require sheet.solera.can_supply(draw)
-
+fn age_table(sheet: Sheet, outlook: Outlook) -> Text {
   var rows: List<List<Text>> = [row("Year", tier_headings(sheet.solera))]
-  for year, ages in future.ages {
+  for year, ages in outlook.future.ages {
     rows.push(row("{sheet.start + year}", ages.map(age => age.decimal_text())))
   }
 
-  settled = List.filled_by(sheet.solera.tiers.size, at => settled_age(sheet.solera, draw, at))
-  rows.push(row("Long run", settled.map(age => age?.decimal_text() else never_settles)))
+  rows.push(
+    row("Long run", outlook.settled_ages.map(age => age?.decimal_text() else never_settles))
+  )
   lay_out(rows)
 }
 
@@ -77,11 +68,9 @@ fn mix_table(solera: Solera, blends: [Blend], year: Int) -> Text {
 }
 
 // The fractions can run to hundreds of digits, so they're listed and not put side by side.
-fn exact_mix(solera: Solera, draw: Litres, blends: [Blend], year: Int) -> Text {
-  proved require solera.can_supply(draw)
-
+fn exact_mix(solera: Solera, outlook: Outlook, year: Int) -> Text {
   var rows = List<List<Text>>()
-  for at, blend in blends {
+  for at, blend in outlook.future.last_blends {
     name = solera.tiers[at].name
     for age, part in reverse blend.parts {
       if not part.is_zero() {
@@ -89,7 +78,7 @@ fn exact_mix(solera: Solera, draw: Litres, blends: [Blend], year: Int) -> Text {
       }
     }
 
-    settled = settled_age(solera, draw, at)
+    settled = outlook.settled_ages[at]
     rows.push(row(name, ["average age", blend.average_age().exact_text()]))
     rows.push(row(name, ["long-run age", settled?.exact_text() else never_settles]))
   }

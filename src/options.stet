@@ -1,0 +1,34 @@
+// The command line.
+import cli
+import ./fraction { Years }
+import ./sheet { Year }
+import ./solera { Litres, max_volume }
+
+pub type TargetAge = Years where it >= 0, "can't be negative"
+pub type CaseSize = Litres where 0 < it <= max_volume, "has to be above 0, and at most 1000000000"
+pub type Count = Int where it >= 1, "has to be at least 1"
+
+// Forecasts the ages in a solera, and finds the most cases that can be promised each year.
+//
+// FILE is a CSV with a row for each tier, youngest first, and the columns
+// tier,litres,evaporation_percent,max_transfer,vintages
+pub data Options {
+  file: cli.FileOrDash,
+  age: TargetAge,             // the least average age of the bottled wine
+  years: Count = 15,          // how many years to print
+  cases: Count?,              // try this many cases a year, in place of the most
+  case_litres: CaseSize = 9,  // the wine in one case
+  start: Year?,               // the first bottling, if not the year after the newest vintage
+  exact: Bool,                // print the last year's mix as exact fractions
+}
+  where (cases else 1) * case_litres.units <= max_volume.units,
+    "--cases is more than any tier can hold"
+
+pub Options is cli.Cli {
+  file as "FILE",
+  age as "--age YEARS",
+  years as "--years N",
+  cases as "--cases N",
+  case_litres as "--case-litres LITRES",
+  start as "--start YEAR"
+}
