@@ -50,6 +50,10 @@ pub fn Blend.of(take parts: List<Nat>, take whole: Nat) -> Blend? {
 // Wine of age 0, counted in the same parts as this blend, so that the two can be mixed.
 pub fn Blend.new_wine(self) -> Blend {
   claim result.whole == @whole and result.parts.size == @parts.size
+  claim every age, part in result.parts {
+    part.value() == if age == 0 { @whole.value() } else { 0 }
+  }
+
   claim result.total_age() == 0
 
   var parts = List.filled(@parts.size, Nat.zero())
@@ -88,7 +92,7 @@ pub spec fn is_mix(mix: [Nat], own: [Nat], kept: Int, other: [Nat], added: Int) 
 // The same wine a year later. Evaporation takes from every vintage alike, so no fraction changes.
 pub fn Blend.aged(self) -> Blend {
   claim result.whole == @whole and result.parts.size == @parts.size + 1
-  claim result.parts[1..] == @parts
+  claim result.parts[0].value() == 0 and result.parts[1..] == @parts
   claim result.total_age() == @total_age() + @whole.value()
 
   var parts: List<Nat> = [Nat.zero()]
@@ -107,7 +111,11 @@ pub fn Blend.average_age(self) -> Fraction {
 }
 
 // The fraction of the wine that has this age.
-pub fn Blend.share(self, age: Size) -> Fraction { Fraction(@parts[age], @whole) }
+pub fn Blend.share(self, age: Size) -> Fraction {
+  claim result.numerator == @parts[age] and result.denominator == @whole
+
+  Fraction(@parts[age], @whole)
+}
 
 // Each age's percentage. Rounding the running total, and not each share, keeps their sum at 100.
 pub fn Blend.percentages(self) -> List<Percent> {

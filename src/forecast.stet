@@ -37,6 +37,45 @@ pub spec fn mixed_age(solera: Solera, draw: Litres, at: Int, own: Int, younger: 
   (solera.scale.value() - solera.replaced(draw, at)) * own + solera.replaced(draw, at) * younger
 }
 
+// A vintage's fraction of a tier, times `whole`. Vintages are numbered like the years, so -1 is the
+// year before the first bottling. Position -1 stands for the new wine, which is all of that year.
+pub spec fn parts(solera: Solera, draw: Litres, year: Int, at: Int, vintage: Int) -> Int {
+  require year >= 0, at < solera.tiers.size
+  decreases year
+  claim if vintage > year { result == 0 }
+
+  if at < 0 {
+    return if vintage == year { whole(solera, year) } else { 0 }
+  }
+
+  if year == 0 {
+    return solera.tiers[at].wine.parts.get(-vintage)?.value() else 0
+  }
+
+  replaced = solera.replaced(draw, at)
+  (solera.scale.value() - replaced) * parts(solera, draw, year - 1, at, vintage)
+    + replaced * parts(solera, draw, year - 1, at - 1, vintage)
+}
+
+// No litre of a vintage appears or vanishes. A tier has what it had, less that vintage's share of
+// what evaporated and what it gave, plus its share of what arrived from the younger tier.
+pub proof fn each_vintage_is_accounted_for(
+  solera: Solera,
+  draw: Litres,
+  year: Int,
+  at: Int,
+  vintage: Int,
+) {
+  require year >= 0, 0 <= at < solera.tiers.size
+
+  spec tier = solera.tiers[at]
+  spec own = parts(solera, draw, year, at, vintage)
+  spec left = (tier.volume - tier.loss - solera.gives(draw, at)).units * own
+  spec arrived = solera.receives(draw, at).units * parts(solera, draw, year, at - 1, vintage)
+  claim tier.volume.units * parts(solera, draw, year + 1, at, vintage) * whole(solera, year)
+    == (left + arrived) * whole(solera, year + 1)
+}
+
 pub spec fn are_ages_in(ages: [Fraction], solera: Solera, draw: Litres, year: Int) -> Bool {
   ages.size == solera.tiers.size and every at in 0..ages.size {
     ages[at].numerator.value() == age(solera, draw, year, at)
@@ -45,16 +84,26 @@ pub spec fn are_ages_in(ages: [Fraction], solera: Solera, draw: Litres, year: In
 }
 
 spec fn are_blends_in(blends: [Blend], solera: Solera, draw: Litres, year: Int) -> Bool {
-  blends.size == solera.tiers.size
+  year >= 0
+    and blends.size == solera.tiers.size
     and every at in 0..blends.size { is_blend_in(blends[at], solera, draw, year, at) }
 }
 
 spec fn is_blend_in(blend: Blend, solera: Solera, draw: Litres, year: Int, at: Int) -> Bool {
-  require at < solera.tiers.size
+  require year >= 0, at < solera.tiers.size
 
   blend.total_age() == age(solera, draw, year, at)
     and blend.whole.value() == whole(solera, year)
     and blend.parts.size == solera.tiers[0].wine.parts.size + year
+    and has_vintages_of(blend, solera, draw, year, at)
+}
+
+spec fn has_vintages_of(blend: Blend, solera: Solera, draw: Litres, year: Int, at: Int) -> Bool {
+  require year >= 0, at < solera.tiers.size
+
+  every years_old in 0..blend.parts.size {
+    blend.parts[years_old].value() == parts(solera, draw, year, at, year - years_old)
+  }
 }
 
 pub data Forecast {
@@ -62,7 +111,8 @@ pub data Forecast {
   last_blends: List<Blend>,    // by tier
 }
 
-// The ages that come from following the vintages are those of the recurrence.
+// The last year has each vintage's exact fraction, and the ages that come from following the
+// vintages are those of the recurrence.
 pub spec fn is_forecast(future: Forecast, solera: Solera, draw: Litres, years: Int) -> Bool {
   future.ages.size == years
     and (every year in 0..years { are_ages_in(future.ages[year], solera, draw, year) })
@@ -95,7 +145,7 @@ fn a_year_later(
   year: ProofOnly<Int>,
 ) -> List<Blend> {
   proved require solera.can_supply(draw)
-  proved require year >= 0 and are_blends_in(blends, solera, draw, year)
+  proved require are_blends_in(blends, solera, draw, year)
   claim are_blends_in(result, solera, draw, year + 1)
 
   new_wine = blends[0].new_wine()
@@ -111,6 +161,7 @@ fn a_year_later(
     next = blend.mixed(turnover.kept, source, turnover.added).aged()
     prove next.whole.value() == whole(solera, year + 1)
     prove next.total_age() == age(solera, draw, year + 1, at)
+    prove has_vintages_of(next, solera, draw, year + 1, at)
     later.push(next)
   }
 
