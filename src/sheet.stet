@@ -12,15 +12,17 @@ type Hundredths = Decimal(2)
 const all_of_it: Hundredths = 100  // percent
 
 // Every column is required, so that a misspelled heading can't drop a limit unnoticed.
+pub type Column = tier | litres | evaporation_percent | max_transfer | vintages
+
+// A tier's row as it was written, apart from the spaces around each cell.
 data Cells {
+  line: Int,
   tier: Text,
   litres: Text,
   evaporation_percent: Text,
   max_transfer: Text,
   vintages: Text,
 }
-
-Cells is csv.Csv
 
 data Vintage { year: Year, percent: Hundredths }
 
@@ -34,6 +36,7 @@ data Row {
 }
 
 pub table Mistake  | message: Str {
+  wrong_cell_count | "the row has to have a cell for each heading"
   no_name          | "the tier needs a name"
   bad_litres       | "litres has to be from 0.01 to 1000000000, with at most two decimals"
   bad_evaporation  | "evaporation_percent has to be from 0 to 99.99, with at most two decimals"
@@ -43,12 +46,13 @@ pub table Mistake  | message: Str {
   vintage_too_new  | "every vintage has to be before the year of the first bottling (--start)"
 }
 
-pub type Problem = no_tiers | on_line(Int, Mistake)
+pub type Problem = no_tiers | no_single_column(Column) | on_line(Int, Mistake)
 
 pub Problem is Shown {
   fn text(self) -> Text {
     match self {
       :no_tiers => "there are no tiers"
+      :no_single_column(column) => "there has to be exactly one column called {column.name}"
       :on_line(line, mistake) => "line {line}: {mistake.message}"
     }
   }
@@ -61,7 +65,12 @@ pub data Sheet {
 
 // Unless a start is chosen, the first bottling is in the year after the newest vintage.
 pub fn read(text: Str, chosen_start: Year?) -> Sheet {
-  rows = read_rows(text)
+  var rows = List<Row>()
+  for cells in read_cells(text) {
+    row = read_row(cells) catch mistake { fail Problem.on_line(cells.line, mistake) }
+    rows.push(row)
+  }
+
   years = rows.flat_map(row => row.vintages.map(vintage => Int(vintage.year)))
   (some(earliest), some(latest)) = (years.min(), years.max()) else fail Problem.no_tiers
   start = if chosen_start is some(year) { Int(year) } else { latest + 1 }
@@ -88,22 +97,46 @@ pub fn read(text: Str, chosen_start: Year?) -> Sheet {
   Sheet { solera: Solera(tiers), start }
 }
 
-fn read_rows(text: Str) -> List<Row> {
-  var reader = csv.named_reader(text, ',')
-  reader.rename_columns(name => name.trim().lower_ascii())
-  var rows = List<Row>()
-  while reader.next() {
-    // A spreadsheet often saves its empty rows as commas.
-    if reader.row.all(cell => cell.is_blank()) { continue }
-    cells = reader.decode<Cells>(csv.RecordOptions { trim_cells: true })
-    row = read_row(cells, reader.line) catch mistake { fail Problem.on_line(reader.line, mistake) }
-    rows.push(row)
+// csv's named reader would refuse some empty rows, and two other columns that share a heading.
+fn read_cells(text: Str) -> List<Cells> {
+  var reader = csv.reader(text, ',')
+  if not next_filled_row(edit reader) { return [] }
+  headings = reader.row.map(heading => heading.trim().lower_ascii())
+  positions = Column.all.map(column => position(column, headings))
+
+  var rows = List<Cells>()
+  while next_filled_row(edit reader) {
+    if reader.row.size != headings.size { fail Problem.on_line(reader.line, :wrong_cell_count) }
+    cells: List<Text> = positions.map(at => reader.row[at].trim())
+    rows.push(Cells {
+      line: reader.line,
+      tier: cells[Int(Column.tier)],
+      litres: cells[Int(Column.litres)],
+      evaporation_percent: cells[Int(Column.evaporation_percent)],
+      max_transfer: cells[Int(Column.max_transfer)],
+      vintages: cells[Int(Column.vintages)],
+    })
   }
 
   rows
 }
 
-fn read_row(cells: Cells, line: Int) -> Row {
+// A spreadsheet often saves its empty rows as commas.
+fn next_filled_row(edit reader: csv.Reader) -> Bool {
+  while reader.next() {
+    if not reader.row.all(cell => cell.is_blank()) { return true }
+  }
+
+  false
+}
+
+fn position(column: Column, headings: [Text]) -> Size {
+  at = headings.find(column.name) else fail Problem.no_single_column(column)
+  if headings[at + 1..].has(column.name) { fail Problem.no_single_column(column) }
+  at
+}
+
+fn read_row(cells: Cells) -> Row {
   if cells.tier.is_empty() { fail Mistake.no_name }
   volume = read_litres(cells.litres) else fail Mistake.bad_litres
   if volume == 0 { fail Mistake.bad_litres }
@@ -115,7 +148,7 @@ fn read_row(cells: Cells, line: Int) -> Row {
 
   loss =
     volume.mul_div_decimal(evaporation, all_of_it, :up) else panic("less evaporates than there is")
-  Row { line, name: cells.tier, volume, loss, max_transfer, vintages }
+  Row { line: cells.line, name: cells.tier, volume, loss, max_transfer, vintages }
 }
 
 fn read_litres(text: Str) -> Litres? {

@@ -63,5 +63,20 @@ test "refuses a sheet with no tiers, or with a column missing" {
   expect read(
     "tier,litres,evaporation_percent,max_transfr,vintages\nA,9,2,1,2020",
     none,
-  ) fails csv.RecordError(_)
+  ) fails Problem(:no_single_column(:max_transfer))
+}
+
+test "refuses a column that's there twice" {
+  expect read("Litres,{header}5,A,9,2,,2020", none) fails Problem(:no_single_column(:litres))
+}
+
+test "refuses a row whose cells could have slipped a column" {
+  expect mistake_in(each("A,9,2,2020", "A,9,000,2,,2020", "A,9,2,5,,2020")) == :wrong_cell_count
+}
+
+test "ignores any empty row, and other columns even if they share a heading" {
+  empty = each("", " ", ",,", ",,,,,,", ",,,,,,,,,")
+  text = "{empty}\nNote,Note,{header}{empty}\noak,new,A,9,0,,2020\n{empty}\n"
+  expect read(text, none).solera.tiers.map(tier => tier.name) == ["A"]
+  expect read("{text},,B,x,0,,2020", none) fails Problem(:on_line(6, :bad_litres))
 }
