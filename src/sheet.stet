@@ -1,4 +1,6 @@
 // Reads the manager's CSV, which has a row for each tier, from the youngest to the oldest.
+part sheet_meaning
+
 import big { Nat }
 import csv
 import ./blend { Blend }
@@ -65,14 +67,20 @@ pub data Sheet {
 
 // Unless a start is chosen, the first bottling is in the year after the newest vintage.
 pub fn read(text: Str, chosen_start: Year?) -> Sheet {
+  claim if succeeds { is_sheet_of(result, read_cells(text), chosen_start) }
+
+  written = read_cells(text)
   var rows = List<Row>()
-  for cells in read_cells(text) {
+  for at, cells in written {
+    invariant rows.size == at and every i in 0..at { is_row_of(rows[i], written[i]) }
+
     row = read_row(cells) catch mistake { fail Problem.on_line(cells.line, mistake) }
     rows.push(row)
   }
 
   years = rows.flat_map(row => row.vintages.map(vintage => Int(vintage.year)))
   (some(earliest), some(latest)) = (years.min(), years.max()) else fail Problem.no_tiers
+  proof each_year_was_written(rows, written, latest)
   start = if chosen_start is some(year) { Int(year) } else { latest + 1 }
 
   var tiers = List<Tier>()
@@ -80,6 +88,8 @@ pub fn read(text: Str, chosen_start: Year?) -> Sheet {
     invariant tiers.size == at and every tier in tiers {
       tier.wine.whole.value() == all_of_it.units and tier.wine.parts.size == start - earliest + 1
     }
+
+    invariant every i in 0..at { is_tier_of(tiers[i], written[i], start) }
 
     wine = blend_of(row.vintages, start, earliest) catch mistake {
       fail Problem.on_line(row.line, mistake)
@@ -137,6 +147,8 @@ fn position(column: Column, headings: [Text]) -> Size {
 }
 
 fn read_row(cells: Cells) -> Row {
+  claim if succeeds { is_row_of(result, cells) }
+
   if cells.tier.is_empty() { fail Mistake.no_name }
   volume = read_litres(cells.litres) else fail Mistake.bad_litres
   if volume == 0 { fail Mistake.bad_litres }
@@ -152,19 +164,28 @@ fn read_row(cells: Cells) -> Row {
 }
 
 fn read_litres(text: Str) -> Litres? {
+  claim if result is some(litres) { is_litres_in(text, litres) }
+
   litres = try Litres.from_decimal(try Hundredths.read(text), :down)
   if 0 <= litres <= max_volume { litres } else { none }
 }
 
 fn read_percent(text: Str) -> Hundredths? {
+  claim if result is some(percent) { hundredths_in(without_percent_sign(text)) == percent.units }
+
   percent = try Hundredths.read(text.trim_suffix("%"))
   if 0 <= percent <= all_of_it { percent } else { none }
 }
 
 // Reads "2019", or "2018:40 2019:60".
 fn read_vintages(text: Str) -> List<Vintage>? {
+  claim if result is some(vintages) { are_vintages_in(text.word_list(), vintages) }
+
   var vintages = List<Vintage>()
-  for word in text.words() {
+  words = text.words().list()
+  for at, word in words {
+    invariant are_vintages_in(text.word_list()[..at], vintages)
+
     (digits, share) = word.cut(':')
     year = try Year.of(try digits.to_int())
     vintages.push(Vintage { year, percent: try read_percent(share else "100") })
@@ -179,9 +200,16 @@ fn blend_of(vintages: [Vintage], start: Int, earliest: Int) -> Blend {
     result.whole.value() == all_of_it.units and result.parts.size == start - earliest + 1
   }
 
+  claim if succeeds {
+    (every vintage in vintages { earliest <= vintage.year < start })
+      and every age, part in result.parts { part.value() == total_of(vintages, start - age) }
+  }
+
   if vintages.any(vintage => vintage.year >= start) { fail Mistake.vintage_too_new }
   var parts = List.filled(start - earliest + 1, Nat.zero())
-  for vintage in vintages {
+  for at, vintage in vintages {
+    invariant every age, part in parts { part.value() == total_of(vintages[..at], start - age) }
+
     age = start - vintage.year
     parts[age] = parts[age].add(natural(vintage.percent.units))
   }

@@ -1,3 +1,5 @@
+import random
+
 const header = "tier,litres,evaporation_percent,max_transfer,vintages\n"
 
 test "reads tiers, and starts in the year after the newest vintage" {
@@ -79,4 +81,76 @@ test "ignores any empty row, and other columns even if they share a heading" {
   text = "{empty}\nNote,Note,{header}{empty}\noak,new,A,9,0,,2020\n{empty}\n"
   expect read(text, none).solera.tiers.map(tier => tier.name) == ["A"]
   expect read("{text},,B,x,0,,2020", none) fails Problem(:on_line(6, :bad_litres))
+}
+
+// A tier with any figures that are allowed. Its litres and percentages are in hundredths.
+data AnyTier { volume: AnyVolume, evaporation: AnyEvaporation, limit: AnyLimit?, mix: AnyMix }
+
+type AnyVolume = Int where 1 <= it <= 100_000_000_000
+type AnyLimit = Int where 0 <= it <= 100_000_000_000
+type AnyEvaporation = Int where 0 <= it <= 9_999
+type AnyTiers = List<AnyTier> where 1 <= it.size <= 4
+
+// The last vintage has what the others leave. There are few years, so that some are named twice.
+data AnyMix { shares: SomeShares, last: RecentYear }
+
+type RecentYear = Int where 2018 <= it <= 2026
+type Share = Int where 0 <= it <= 3_333
+type SomeShares = List<(RecentYear, Share)> where it.size <= 3
+
+fn AnyMix.list(self) -> List<(Int, Int)> {
+  var all = @shares.map(((year, share)) => (Int(year), Int(share)))
+  all.push((@last, 10_000 - all.sum(((_, share)) => share)))
+  all
+}
+
+// How the file was saved.
+data Style { column_order: u64, has_percent_signs: Bool, has_spaces: Bool, has_quotes: Bool }
+
+fn two_places(hundredths: Int) -> Text { "{hundredths / 100}.{(hundredths % 100).zero_pad(2)}" }
+
+fn Style.line(self, take cells: List<Text>) -> Text {
+  var rng = random.new(@column_order)
+  rng.shuffle(edit cells)
+  if @has_spaces { cells = cells.map(cell => " {cell} ") }
+  if @has_quotes { cells = cells.map(cell => "\"{cell}\"") }
+  "{cells.join(",")}\n"
+}
+
+test "reads back any tiers that are allowed" (tiers: AnyTiers, style: Style) {
+  sign = if style.has_percent_signs { "%" } else { "" }
+  var text =
+    style.line(["Tier", "LITRES", "evaporation_percent", "max_transfer", "vintages", "note"])
+  for at, tier in tiers {
+    mix = tier.mix.list().map(((year, share)) => "{year}:{two_places(share)}{sign}").join(" ")
+    limit = tier.limit.map(litres => two_places(litres)) else ""
+    evaporation = "{two_places(tier.evaporation)}{sign}"
+    text.add(style.line(["No. {at}", two_places(tier.volume), evaporation, limit, mix, "7"]))
+  }
+
+  sheet = read(text, none)
+  expect tiers.flat_map(tier => tier.mix.list().map(((year, _)) => year)).max() == sheet.start - 1
+  expect sheet.solera.tiers.size == tiers.size
+  for at, found in sheet.solera.tiers {
+    tier = tiers[at]
+    expect found.name == "No. {at}" and found.volume.units == tier.volume * 10_000
+    expect found.loss.units == tier.volume * tier.evaporation
+    expect found.max_transfer?.units == tier.limit.map(litres => litres * 10_000)
+    expect found.wine.whole == natural(10_000)
+    for age, part in found.wine.parts {
+      listed_shares = tier.mix.list().filter(((year, _)) => year == sheet.start - age)
+      expect part == natural(listed_shares.sum(((_, share)) => share))
+    }
+  }
+}
+
+test "takes each figure at both of its limits" {
+  [least, most] = read(
+    "{header}A,0.01,0,0,1000\nB,1000000000,99.99,1000000000,9999",
+    none,
+  ).solera.tiers else panic("there are two tiers")
+  expect least.volume == 0.01 and least.loss == 0 and least.max_transfer == 0
+  expect most.volume == 1_000_000_000 and most.loss == 999_900_000
+  expect most.max_transfer == 1_000_000_000
+  expect least.wine.average_age().exact_text() == "9000"
 }

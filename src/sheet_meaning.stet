@@ -1,0 +1,92 @@
+// What the cells of a sheet mean, for the claims in sheet.stet. It calls none of that file's
+// readers, so that a slip in one can't change both sides of a claim.
+part of sheet
+
+// There's a tier for each row, in the same order.
+spec fn is_sheet_of(sheet: Sheet, written: [Cells], chosen_start: Year?) -> Bool {
+  sheet.solera.tiers.size == written.size
+    and (every at, cells in written { is_tier_of(sheet.solera.tiers[at], cells, sheet.start) })
+    and if chosen_start is some(year) {
+      sheet.start == year
+    } else {
+      names_vintage(written, sheet.start - 1)
+    }
+}
+
+spec fn names_vintage(written: [Cells], year: Int) -> Bool {
+  any cells in written {
+    any word in cells.vintages.word_list() { year_in(word) == year }
+  }
+}
+
+spec fn is_tier_of(tier: Tier, cells: Cells, start: Int) -> Bool {
+  words = cells.vintages.word_list()
+  tier.name == cells.tier
+    and are_amounts_in(cells, tier.volume, tier.loss, tier.max_transfer)
+    and (every word in words {
+      year_in(word) is some(year) and 0 < start - year < tier.wine.parts.size
+    })
+    and tier.wine.whole.value() == 10_000
+    and every age, part in tier.wine.parts { part.value() == listed(words, start - age) }
+}
+
+// Nothing is rounded, not even the evaporation.
+spec fn are_amounts_in(cells: Cells, volume: Litres, loss: Litres, max_transfer: Litres?) -> Bool {
+  is_litres_in(cells.litres, volume)
+    and hundredths_in(without_percent_sign(cells.evaporation_percent)) is some(evaporation)
+    and 10_000 * loss.units == evaporation * volume.units
+    and if max_transfer is some(most) {
+      is_litres_in(cells.max_transfer, most)
+    } else {
+      cells.max_transfer == ""
+    }
+}
+
+spec fn is_litres_in(text: [u8], litres: Litres) -> Bool {
+  hundredths_in(text) is some(hundredths) and litres.units == 10_000 * hundredths
+}
+
+// The hundredths of a percent that a cell's words give to this vintage.
+spec fn listed(words: [List<u8>], year: Int) -> Int {
+  words.sum(word => if year_in(word) == year { share_in(word) else 0 } else { 0 })
+}
+
+spec fn year_in(word: [u8]) -> Int? { parsed_int(word.cut(':').0) }
+
+spec fn share_in(word: [u8]) -> Int? {
+  percent = word.cut(':').1 else return 10_000
+  hundredths_in(without_percent_sign(percent))
+}
+
+spec fn without_percent_sign(text: [u8]) -> [u8] { text.strip_suffix("%") else text }
+
+spec fn hundredths_in(text: [u8]) -> Int? {
+  if text.size > Size.max_items() { return none }  // No real text is that long.
+  Hundredths.read(try text.utf8())?.units
+}
+
+spec fn is_row_of(row: Row, cells: Cells) -> Bool {
+  row.name == cells.tier
+    and are_amounts_in(cells, row.volume, row.loss, row.max_transfer)
+    and are_vintages_in(cells.vintages.word_list(), row.vintages)
+}
+
+spec fn are_vintages_in(words: [List<u8>], vintages: [Vintage]) -> Bool {
+  vintages.size == words.size and every at, vintage in vintages {
+    year_in(words[at]) == Int(vintage.year) and share_in(words[at]) == vintage.percent.units
+  }
+}
+
+spec fn total_of(vintages: [Vintage], year: Int) -> Int {
+  vintages.sum(vintage => if vintage.year == year { vintage.percent.units } else { 0 })
+}
+
+proof fn each_year_was_written(rows: [Row], written: [Cells], year: Int) {
+  require rows.size == written.size, every at in 0..rows.size { is_row_of(rows[at], written[at]) }
+  require rows.flat_map(row => row.vintages.map(vintage => Int(vintage.year))).has(year)
+  claim names_vintage(written, year)
+
+  at = rows.find_where(row => row.vintages.map(vintage => Int(vintage.year)).has(year)) else return
+  word = rows[at].vintages.map(vintage => Int(vintage.year)).find(year) else return
+  prove year_in(written[at].vintages.word_list()[word]) == year
+}
