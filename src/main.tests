@@ -1,5 +1,7 @@
 // These tests run the real main on a simulated machine.
 import server/scenarios { CommandResult, run_command, write_file }
+import ./solera
+import ./cellar_model { Cask, Ratio, Stack, after_a_year, filled, ratio, sheet_for, two_places }
 
 const tawny: Str = embed "../examples/cape-tawny.csv"
 const header = "tier,litres,evaporation_percent,max_transfer,vintages\n"
@@ -199,5 +201,111 @@ test "prints the mix as exact fractions" with scenarios {
       Old    long-run age  40/3
 
       """)
+  })
+}
+
+// The rows of each table, split into words, without the title.
+fn tables_in(output: Str) -> List<List<List<Text>>> {
+  sections = output.trim().split_text("\n\n").list()
+  sections[1..].map(section => section.lines()[1..].map(line => words_in(line)))
+}
+
+fn words_in(line: Str) -> List<Text> { line.words().map(word => copy word) }
+
+fn rounded_down(age: Ratio) -> Text { two_places(age.in_units(100)) }
+
+type FewCases = Int where 1 <= it <= 8
+type FewYears = Int where 1 <= it <= 6
+
+test "every figure matches an exact cellar" (stack: Stack, cases: FewCases, years: FewYears)
+    with scenarios {
+  draw = ratio(45 * cases, 10)
+  last_year = 2027 + years - 1
+  var casks = filled(stack), age_rows = List<Text>()
+  for year in 2027..=last_year {
+    if year > 2027 { casks = after_a_year(casks, stack, draw, year - 1) }
+    age_rows.push("{year} {casks.map(cask => rounded_down(cask.age_in(year))).join(" ")}")
+  }
+
+  worked = after_a_year(casks, stack, draw, last_year)
+  var settled = List<Ratio>()
+  for cask in worked {
+    settled.push((settled.last() else ratio(0)).plus(cask.volume.over(cask.received)))
+  }
+
+  age_rows.push("Long run {settled.map(rounded_down).join(" ")}")
+
+  var exact_rows = List<Text>()
+  for at, cask in casks {
+    for vintage in cask.litres.keys().sorted() {
+      exact_rows.push("T{at} {vintage} {cask.share(vintage).exact()}")
+    }
+
+    exact_rows.push("T{at} average age {cask.age_in(last_year).exact()}")
+    exact_rows.push("T{at} long-run age {settled[at].exact()}")
+  }
+
+  with_tool(() => {
+    write_file("tiers", sheet_for(stack))
+    command = "tiers --age 1 --start 2027 --case-litres 4.5 --cases {cases} --years {years}"
+    [transfers, ages, mix] =
+      tables_in(run_command(command).stdout) else panic("there are three tables")
+    expect_transfers(transfers[1..], worked)
+    expect ages[1..].map(row => row.join(" ")) == age_rows
+    expect_percentages(mix[1..], casks)
+    expect tables_in(run_command("{command} --exact").stdout)[2].map(row => row.join(" "))
+      == exact_rows
+  })
+}
+
+fn expect_transfers(rows: [List<Text>], casks: [Cask]) {
+  expect rows.size == casks.size
+  for at, cask in casks {
+    expect rows[at][0] == "T{at}"
+    expect rows[at][1..].map(
+      cell => solera.Litres.read(cell).map(litres => ratio(litres.units, 1_000_000))
+    ) == [cask.volume, cask.lost, cask.given, cask.received].map(litres => some(litres))
+  }
+}
+
+// Each percentage is the exact one, rounded down or up, and each column adds up to 100.
+fn expect_percentages(rows: [List<Text>], casks: [Cask]) {
+  vintages = Set.of(casks.flat_map(cask => cask.litres.keys())).keys().sorted()
+  expect rows.map(row => row[0]) == vintages.map(vintage => "{vintage}") + ["Total"]
+  for at, cask in casks {
+    var total = 0
+    for line, vintage in vintages {
+      cell = rows[line][at + 1]
+      expect (cell == "-") == not cask.litres.has(vintage)
+      if cell == "-" { continue }
+      shown = cell.replace(".", "").to_int() else panic("a percentage is a number")
+      expect cell == two_places(shown) and 0 <= shown - cask.share(vintage).in_units(10_000) <= 1
+      total += shown
+    }
+
+    expect total == 10_000 and rows[vintages.size][at + 1] == "100.00"
+  }
+}
+
+type Target = Int where 1 <= it <= 8
+
+test "the headline's count is the one that's forecast, and the last that passes" (
+  stack: Stack,
+  age: Target,
+) with scenarios {
+  with_tool(() => {
+    write_file("tiers", sheet_for(stack))
+    command = "tiers --age {age} --start 2027"
+    run = run_command(command)
+    most = words_in(run.stdout.cut_text(" case").0).last()?.to_int() else 0
+    expect run.exit_code == if most > 0 { 0 } else { 1 }
+    expect run_command("{command} --cases {most + 1}").exit_code == 1
+    if most > 0 {
+      own = run_command("{command} --cases {most}")
+      expect own.exit_code == 0 and tables_in(own.stdout) == tables_in(run.stdout)
+      bottled = tables_in(run.stdout)[1][1..]
+        .map(row => row[row.size - 1].to_float() else panic("an age is a number"))
+      expect bottled.size == 16 and bottled.all(years => years >= F64(age))
+    }
   })
 }

@@ -1,4 +1,5 @@
 import random
+import ./cellar_model { two_places }
 
 const header = "tier,litres,evaporation_percent,max_transfer,vintages\n"
 
@@ -106,8 +107,6 @@ fn AnyMix.list(self) -> List<(Int, Int)> {
 
 // How the file was saved.
 data Style { column_order: u64, has_percent_signs: Bool, has_spaces: Bool, has_quotes: Bool }
-
-fn two_places(hundredths: Int) -> Text { "{hundredths / 100}.{(hundredths % 100).zero_pad(2)}" }
 
 fn Style.line(self, take cells: List<Text>) -> Text {
   var rng = random.new(@column_order)
