@@ -46,8 +46,11 @@ pub fn Fraction.is_at_least(self, target: Years) -> Bool {
 
 // Two decimal places, rounded down.
 pub fn Fraction.decimal_text(self) -> Text {
-  digits = @hundredths().decimal().pad_start(3, '0')
-  "{digits[..digits.size - 2]}.{digits[digits.size - 2..]}"
+  claim result == fixed_point_text(100 * @numerator.value() / @denominator.value(), 2)
+
+  division = @hundredths().div_rem(natural(100)) else panic("100 isn't zero")
+  places = division.remainder.to_u64() else panic("a remainder is less than its divisor")
+  "{division.quotient.decimal()}.{Int(places).zero_pad(2)}"
 }
 
 // Lowest terms, as in "3/8" or "1".

@@ -20,10 +20,25 @@ pub spec fn can_promise(solera: Solera, goal: Goal, cases: Int) -> Bool {
 
 pub type Obstacle = shortage(Shortage) | settles_too_young | too_young_in(Int)
 
+// The reason is true, and none comes before it: a shortage, then the long run, then each year.
+spec fn is_first_obstacle(found: Obstacle, solera: Solera, goal: Goal, cases: Int) -> Bool {
+  draw = goal.case_size * cases
+  match found {
+    :shortage(shortage) => solera.is_oldest_shortage(draw, shortage)
+    :settles_too_young => solera.can_supply(draw) and not settles_old_enough(solera, draw, goal.age)
+    :too_young_in(year) => solera.can_supply(draw)
+      and settles_old_enough(solera, draw, goal.age)
+      and 0 <= year < goal.years
+      and stays_old_enough(solera, draw, goal.age, year)
+      and not is_old_enough_in(solera, draw, goal.age, year)
+  }
+}
+
 // Says why this many cases a year can't be promised, or returns none if they can.
 pub fn obstacle(solera: Solera, goal: Goal, cases: Int) -> Obstacle? {
   require cases >= 1
   claim (result is none) == can_promise(solera, goal, cases)
+  claim if result is some(found) { is_first_obstacle(found, solera, goal, cases) }
 
   shared_obstacle(solera, goal, cases, cases)
 }
@@ -124,6 +139,7 @@ fn shared_obstacle(solera: Solera, goal: Goal, low: Int, high: Int) -> Obstacle?
   }
 
   claim if result is none and low == high { can_promise(solera, goal, low) }
+  claim if result is some(found) and low == high { is_first_obstacle(found, solera, goal, low) }
 
   least = goal.case_size * low
   most = goal.case_size * high

@@ -92,10 +92,25 @@ pub spec fn Solera.tier_can_supply(self, draw: Litres, at: Int) -> Bool {
     and if tier.max_transfer is some(most) { @receives(draw, at) <= most } else { true }
 }
 
+// The tier really is short in this way, and no older one is short at all.
+pub spec fn Solera.is_oldest_shortage(self, draw: Litres, found: Shortage) -> Bool {
+  at = match found {
+    :runs_dry(at) | :over_max_transfer(at) => at
+  }
+
+  if at >= @tiers.size { return false }
+  tier = @tiers[at]
+  (every older in at + 1..@tiers.size { @tier_can_supply(draw, older) }) and match found {
+    :runs_dry(_) => @gives(draw, at) > tier.volume - tier.loss
+    :over_max_transfer(_) => tier.max_transfer is some(most) and @receives(draw, at) > most
+  }
+}
+
 // Finds the oldest tier that can't keep up with this yearly draw.
 pub fn Solera.shortage(self, draw: Litres) -> Shortage? {
   require draw >= 0
   claim (result is none) == @can_supply(draw)
+  claim if result is some(found) { @is_oldest_shortage(draw, found) }
 
   var needed = draw
   for at in reverse 0..@tiers.size {
