@@ -57,6 +57,13 @@ test "judges the manager's own count" with scenarios {
   })
 }
 
+test "gives a verdict once, even if she asks about the count that it explains" with scenarios {
+  with_tool(() => {
+    expect advice_for("tawny --age 8 --cases 267") == (1, advice_for("tawny --age 8").1)
+    expect advice_for("tawny --age 10 --cases 1") == advice_for("tawny --age 10")
+  })
+}
+
 // A loses its old wine quickly, so a middling draw doesn't move enough of it into B before B's
 // young wine is bottled. The smallest draws are safe again.
 test "doesn't say \"up to\" if a smaller count would miss the target" with scenarios {
@@ -95,6 +102,15 @@ test "refuses bad input" with scenarios {
     expect run_command("x --age 8") == refusal(`"x": no such file or folder`)
     expect run_command("tawny") == refusal("--age is needed (see --help)")
     expect run_command("tawny --age -1") == refusal("--age: can't be negative (see --help)")
+    expect run_command("tawny --age 8.001").exit_code == 2
+    expect run_command("tawny --age 8 --years 0")
+      == refusal("--years: has to be at least 1 (see --help)")
+    expect run_command("tawny --age 8 --cases 0")
+      == refusal("--cases: has to be at least 1 (see --help)")
+    expect run_command("tawny --age 8 --case-litres 0")
+      == refusal("--case-litres: has to be above 0, and at most 1000000000 (see --help)")
+    expect run_command("- --age 8", input: "tier;litres\nA;9")
+      == refusal("there has to be exactly one column called tier")
     expect run_command("tawny --age 8 --cases {Int.max_value()}")
       == refusal("--cases is more than any tier can hold (see --help)")
     expect run_command("- --age 8", input: header) == refusal("there are no tiers")
@@ -159,6 +175,8 @@ test "a sealed tier that isn't bottled keeps aging" with scenarios {
   with_tool(() => {
     run = run_command("- --age 9", input: "{header}Tank,900,0,,2026")
     expect run.exit_code == 1 and run.stdout.contains("Long run     keeps aging\n")
+    exact = run_command("- --age 9 --exact", input: "{header}Tank,900,0,,2026")
+    expect exact.stdout.ends_with("Tank  average age   15\nTank  long-run age  keeps aging\n")
   })
 }
 
@@ -183,6 +201,14 @@ test "prints the last year's mix" with scenarios {
       Total    100.00         100.00
 
       """)
+  })
+}
+
+test "a trace of a vintage isn't shown as none" with scenarios {
+  with_tool(() => {
+    // Half of Young is replaced each year, so after 19 years it has 2^-19 of its first wine.
+    mix = tables_in(run_command("- --age 3 --years 20", input: halves).stdout)[2]
+    expect mix[1] == ["2024", "-", "0.00"] and mix[2] == ["2026", "0.00", "0.00"]
   })
 }
 

@@ -25,3 +25,18 @@ expect_line '^Total( +100\.00){20}$'
 # All 150 bottlings and the long run meet the target.
 old_enough=$(sed -n '/^Year /,/^Long run/p' out | awk 'NR > 1 && $NF >= 30' | wc -l)
 [ "$old_enough" -eq 151 ] || { echo "only $old_enough of 151 ages meet the target"; exit 1; }
+
+# Among trillions of counts, it finds where the smaller ones start to fail.
+printf '%s\n' "$header" A,900000000,80,,1727 B,900000000,0,,2026 C,90000000,0,,1927 > gap.csv
+"$PROGRAM" gap.csv --age 22 > out
+expect_line '^Promise 4,741,006 to 5,281,500 cases'
+"$PROGRAM" gap.csv --age 22 --case-litres 0.000001 > out
+expect_line '^Promise 42,669,052,615,024 to 47,533,508,435,041 cases'
+
+# Advice that couldn't be written mustn't exit as if it had been.
+if [ -w /dev/full ]; then
+  code=0
+  "$PROGRAM" gap.csv --age 22 > /dev/full 2> out || code=$?
+  [ "$code" -eq 3 ] || { echo "lost output exited with $code"; exit 1; }
+  expect_line '^solera: the output is incomplete'
+fi
