@@ -137,9 +137,9 @@ fn first_year_below(solera: Solera, bound: Bound, target: Years, years: Int) -> 
   var limits = solera.tiers.map(tier => tier.wine.average_age().numerator)
   var denominator = solera.tiers[0].wine.whole
   for year in 0..years {
+    // `limits` are this year's bounds, over `denominator`.
     invariant are_limits_in(limits, solera, bound, year)
     invariant denominator.value() == whole(solera, year)
-    invariant every past in 0..year { not is_below_in(solera, bound, target, past) }
 
     if not Fraction(limits[solera.oldest()], copy denominator).is_at_least(target) { return year }
     denominator = solera.scale.mul(denominator)

@@ -151,6 +151,7 @@ fn a_year_later(
   new_wine = blends[0].new_wine()
   var later = List<Blend>()
   for at, blend in blends {
+    // The tiers that are done have next year's vintages and ages.
     invariant later.size == at
     invariant every i in 0..at { is_blend_in(later[i], solera, draw, year + 1, i) }
 

@@ -98,11 +98,15 @@ proof fn drawing_more_settles_no_older(solera: Solera, less: Litres, more: Litre
     drawing_more_settles_no_older(solera, less, more, at - 1)
     slow = solera.receives(less, at).units
     fast = solera.receives(more, at).units
+
+    // The younger tiers settle no older.
     mul_monotonic(
       numerator(solera, more, at - 1) * denominator(solera, less, at - 1),
       numerator(solera, less, at - 1) * denominator(solera, more, at - 1),
       slow * fast,
     )
+
+    // Nor does this tier add more to their age.
     mul_monotonic(
       slow,
       fast,

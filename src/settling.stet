@@ -51,13 +51,12 @@ pub proof fn ages_approach_the_settled_ones(
 
   received = solera.receives(draw, at).units
   younger_top = numerator(solera, draw, at - 1)
-  prove received > 0 and denominator(solera, draw, at - 1) > 0
-  prove younger_top * received <= span * denominator(solera, draw, at - 1) * received
+
+  // The younger tier settles no older, so the same span serves for it.
   prove younger_top <= span * denominator(solera, draw, at - 1)
   ages_approach_the_settled_ones(solera, draw, span, year - 1, at)
   ages_approach_the_settled_ones(solera, draw, span, year - 1, at - 1)
 
-  solera.drawing_more_replaces_more(draw, draw, at)
   scale = solera.scale.value()
   kept = scale - solera.replaced(draw, at)
   added = solera.replaced(draw, at) * received

@@ -115,7 +115,6 @@ pub fn Solera.shortage(self, draw: Litres) -> Shortage? {
   var needed = draw
   for at in reverse 0..@tiers.size {
     invariant needed == @receives(draw, at)
-    invariant every older in at..@tiers.size { @tier_can_supply(draw, older) }
 
     tier = @tiers[at]
     if needed > tier.volume - tier.loss { return :runs_dry(at) }
