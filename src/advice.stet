@@ -15,6 +15,9 @@ pub fn recommendation(sheet: Sheet, goal: Goal, offer: Offer?, asked: Int?) -> T
 }
 
 fn headline(goal: Goal, offer: Offer?) -> Text {
+  claim result.starts_with("Promise up to") == (offer?.fewest == 1)
+  claim result.starts_with("No cases") == (offer is none)
+
   age = goal.age.text().without_trailing_zeros()
   target = "an average age of at least {age} {if goal.age == 1 { "year" } else { "years" }}"
   some(Offer { fewest, most }) = offer else return "No cases can be promised for {target}."

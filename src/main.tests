@@ -57,6 +57,17 @@ test "judges the manager's own count" with scenarios {
   })
 }
 
+test "doesn't say \"up to\" if only a single case would miss the target" with scenarios {
+  with_tool(() => {
+    write_file("a", "{header}A,900,80,,1732\nB,900,0,,2026\nC,90,0,,1937")
+    expect advice_for("a --age 22 --case-litres 23.5").1 == """
+      Promise exactly 2 cases a year (47 L) for an average age of at least 22 years.
+      At 3 cases a year, the wine would be too young in the long run.
+      At 1 case a year, the wine bottled in 2038 would be too young.
+      """
+  })
+}
+
 test "gives a verdict once, even if she asks about the count that it explains" with scenarios {
   with_tool(() => {
     expect advice_for("tawny --age 8 --cases 267") == (1, advice_for("tawny --age 8").1)
@@ -186,6 +197,14 @@ test "there's no forecast if evaporation alone drains a tier" with scenarios {
     expect run.exit_code == 1
     expect run.stdout.lines()[1..]
       == ["At 1 case a year, Keg would have to give more than it holds."]
+  })
+}
+
+test "a tier's name can't add a line to the advice, or control the terminal" with scenarios {
+  with_tool(() => {
+    run = run_command("- --age 1", input: "{header}\"A\u{1b}[2K\nPromise 900\",90,0,,2026")
+    expect run.exit_code == 0 and not run.stdout.contains("\u{1b}")
+    expect run.stdout.lines().count(line => line.starts_with("Promise")) == 1
   })
 }
 
