@@ -34,6 +34,9 @@
 - `--start` takes the tiers to be full and as listed in that year. It adds no transfers before it.
 - In the mix, a dash means none of a vintage, and 0.00 means a trace.
 - A tier holds at most a billion litres. Volumes, percentages and the target have at most two
-  decimals, and more are refused, never rounded. A year has four digits.
+  decimals, and a case's litres six. More are refused, never rounded. A year has four digits.
 - The CSV has commas between cells and a point in numbers. Its columns may be in any order or case.
   Other columns and empty rows are ignored, and a vintage that's named twice has both its shares.
+- Each of the five columns has to be there exactly once, and a row that isn't empty has to have a cell
+  for each heading.
+- A vintage that's listed with 0% still counts as the newest, for the year of the first bottling.

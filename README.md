@@ -24,6 +24,10 @@ Then choose an age:
     Promise up to 266 cases a year (2,394 L) for an average age of at least 8 years.
     At 267 cases a year, the wine bottled in 2031 would be too young.
 
+"Up to" means that every smaller number of cases is safe too. Rarely, one isn't: old wine in an early
+tier can evaporate before a small draw has moved it along. Then it says "Promise 13 to 14 cases" or
+"Promise exactly 5 cases", and why the number just below that fails.
+
 Three tables follow: the yearly transfers, each tier's age in each year and in the long run, and the
 vintage mix in the last year.
 
@@ -54,17 +58,44 @@ each of the next 100 years, or all the printed years if there are more.
 
 For every solera, in any run that finishes:
 
-- The vintage fractions in every tier always sum to exactly one. The rounded percentages total 100,
-  and each is within 0.01 of the exact one.
-- No transfer takes more than a tier holds after evaporation or passes its `max_transfer`, and every
-  tier receives exactly what it gave and lost.
-- The recommended draw meets the age target in every year that's judged and in the long run, and no
-  larger number of cases does. If none is recommended, no number of cases does.
-- The ages that come from following the vintages obey the recurrence above, and a tier's long-run age
-  is the only one that a year leaves unchanged once the younger tier has settled.
-- Ages are rounded down to hundredths, never up.
+- **The tiers are what the cells say.** If a sheet is accepted, each row becomes one tier, in order,
+  with that name, volume, evaporation, limit and share of each vintage, and nothing is rounded. The
+  first bottling is in the chosen year, or else in the year after the newest vintage.
+- **The mix is exact.** Each vintage's fraction is the one that the model gives, in which no litre of
+  it appears or vanishes, and the fractions in every tier always sum to exactly one. The rounded
+  percentages total 100, and each is within 0.01 of the exact one.
+- **No transfer takes more than a tier holds** after evaporation or passes its `max_transfer`, and
+  every tier receives exactly what it gave and lost.
+- **Every number of cases that's offered meets your age target** in each printed year, in each of the
+  first 100 years and in the long run. No larger number can be promised, and nor can the one just
+  below the offer. If none is offered, none can be promised. The headline says "up to" only if the
+  offer starts at one case.
+- **The tables' figures are for your `--cases`, or else for the most that's offered.** Unless output is
+  lost, the exit code is 0 just when that number can be promised. Then every bottled age in the
+  forecast meets the target.
+- **The reason for refusing a number is true,** and is the first that applies: a shortage in the oldest
+  tier that has one, the long run, or the first year that's too young.
+- **The ages obey the recurrence above.** In any tier that receives wine, they come as close as you like
+  to its long-run age, which is the only one that a year leaves unchanged once the younger tier has
+  settled.
+- **An age's digits are rounded down** to hundredths, never up.
 
-**Only tested:** reading the CSV and the options and passing them to the calculation, the wording and
-layout of the output, which reason is given for refusing a count, that the yearly ages do approach the
-long-run ones, and that each vintage's fraction matches a separate simulation that pours litres.
-Nothing is guaranteed about a single year after those that are judged.
+## Where the proofs stop
+
+These are only tested:
+
+- **Before the cells:** reading the file and the options, passing `--start` to the reader, splitting
+  the CSV and finding its columns, and that good input is accepted at all. Generated sheets are read
+  back, with their columns in any order.
+- **After the figures:** that each is put in the right sentence, row and column with the right year,
+  how litres, counts and percentages are written, and reducing `--exact` fractions to lowest terms. On
+  generated sheets, every figure in the tables is compared with a separate, exact cellar that pours
+  litres (src/cellar_model.tests).
+- **The exit codes** for bad input and lost output.
+- **That a run finishes,** with no crash and in reasonable time. test/large.sh tries the largest
+  volumes. `--years` has no limit, and thousands of years are slow.
+
+The limits on the options and the cells, and that a tier's starting percentages total 100, are checked
+at run time, and input that breaks one is refused.
+
+Nothing is guaranteed about a single year after those that are judged, and the age can dip there.
