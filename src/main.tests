@@ -104,6 +104,14 @@ test "doesn't say \"up to\" if a smaller count would miss the target" with scena
   })
 }
 
+test "a vintage that she has none of doesn't change the promise" with scenarios {
+  options = each("--age 8", "--age 8 --start 2027")
+  with_tool(() => {
+    write_file("a", tawny.replace(",2026", ",2026:100 2027:0"))
+    expect advice_for("a {options}") == advice_for("tawny {options}")
+  })
+}
+
 fn refusal(message: Str) -> CommandResult {
   CommandResult { exit_code: 2, stderr: "solera: {message}\n" }
 }
