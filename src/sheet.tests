@@ -128,7 +128,8 @@ test "reads back any tiers that are allowed" (tiers: AnyTiers, style: Style) {
   }
 
   sheet = read(text, none)
-  expect tiers.flat_map(tier => tier.mix.list().map(((year, _)) => year)).max() == sheet.start - 1
+  held = tiers.flat_map(tier => tier.mix.list().filter(((_, share)) => share > 0))
+  expect held.map(((year, _)) => year).max() == sheet.start - 1
   expect sheet.solera.tiers.size == tiers.size
   for at, found in sheet.solera.tiers {
     tier = tiers[at]
@@ -141,6 +142,46 @@ test "reads back any tiers that are allowed" (tiers: AnyTiers, style: Style) {
       expect part == natural(listed_shares.sum(((_, share)) => share))
     }
   }
+}
+
+// The sheet, or else the message that refuses it.
+fn outcome(mixes: [List<(Int, Int)>], start: Year?) -> (Sheet?, Text) {
+  var text: Text = header
+  for mix in mixes {
+    text.add("A,9,0,,{mix.map(((year, share)) => "{year}:{two_places(share)}").join(" ")}\n")
+  }
+
+  sheet = read(text, start) catch e { return (none, "{e}") }
+  (sheet, "")
+}
+
+type SomeYears = List<Year> where it.size <= 3
+type NearbyYear = Int where 2016 <= it <= 2029
+
+test "the same wine is the same sheet, however it's listed" (
+  tiers: AnyTiers,
+  absent: SomeYears,
+  order: u64,
+  first_bottling: NearbyYear?,
+) {
+  var rng = random.new(order)
+  plain = tiers.map(tier => tier.mix.list().filter(((_, share)) => share > 0))
+
+  // Shares are split in two, years with no wine are added, and each cell is shuffled.
+  var reworded = List<List<(Int, Int)>>()
+  for mix in plain {
+    var words = List<(Int, Int)>()
+    for (year, share) in mix { words.extend([(year, share / 3), (year, share - share / 3)]) }
+    for year in absent {
+      if rng.below(2) == 0 { words.push((year, 0)) }
+    }
+
+    rng.shuffle(edit words)
+    reworded.push(words)
+  }
+
+  start = first_bottling.map(year => Year(year))
+  expect outcome(reworded, start) == outcome(plain, start)
 }
 
 test "takes each figure at both of its limits" {

@@ -9,14 +9,13 @@ spec fn is_sheet_of(sheet: Sheet, written: [Cells], chosen_start: Year?) -> Bool
     and if chosen_start is some(year) {
       sheet.start == year
     } else {
-      names_vintage(written, sheet.start - 1)
+      holds_vintage(written, sheet.start - 1)
     }
 }
 
-spec fn names_vintage(written: [Cells], year: Int) -> Bool {
-  any cells in written {
-    any word in cells.vintages.word_list() { year_in(word) == year }
-  }
+// Some tier has wine of this year. Naming it at 0% isn't enough.
+spec fn holds_vintage(written: [Cells], year: Int) -> Bool {
+  any cells in written { listed(cells.vintages.word_list(), year) > 0 }
 }
 
 spec fn is_tier_of(tier: Tier, cells: Cells, start: Int) -> Bool {
@@ -84,7 +83,7 @@ spec fn total_of(vintages: [Vintage], year: Int) -> Int {
 proof fn each_year_was_written(rows: [Row], written: [Cells], year: Int) {
   require rows.size == written.size, every at in 0..rows.size { is_row_of(rows[at], written[at]) }
   require rows.flat_map(row => row.vintages.map(vintage => Int(vintage.year))).has(year)
-  claim names_vintage(written, year)
+  claim holds_vintage(written, year)
 
   at = rows.find_where(row => row.vintages.map(vintage => Int(vintage.year)).has(year)) else return
   word = rows[at].vintages.map(vintage => Int(vintage.year)).find(year) else return
