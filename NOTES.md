@@ -39,4 +39,5 @@
   Other columns and empty rows are ignored, and a vintage that's named twice has both its shares.
 - Each of the five columns has to be there exactly once, and a row that isn't empty has to have a cell
   for each heading.
-- A vintage that's listed with 0% still counts as the newest, for the year of the first bottling.
+- A vintage that's listed with 0% is ignored, so it can't move the first bottling or rule out a
+  `--start`.

@@ -80,7 +80,7 @@ pub fn read(text: Str, chosen_start: Year?) -> Sheet {
 
   years = rows.flat_map(row => row.vintages.map(vintage => Int(vintage.year)))
   (some(earliest), some(latest)) = (years.min(), years.max()) else fail Problem.no_tiers
-  proof each_year_was_written(rows, written, latest)
+  proof each_year_is_held(rows, written, latest)
   start = if chosen_start is some(year) { Int(year) } else { latest + 1 }
 
   var tiers = List<Tier>()
@@ -157,6 +157,7 @@ fn read_row(cells: Cells) -> Row {
   max_transfer = read_litres(cells.max_transfer)
   if max_transfer is none and not cells.max_transfer.is_empty() { fail Mistake.bad_max_transfer }
   vintages = read_vintages(cells.vintages) else fail Mistake.bad_vintages
+  if vintages.is_empty() { fail Mistake.not_whole }
 
   loss =
     volume.mul_div_decimal(evaporation, all_of_it, :up) else panic("less evaporates than there is")
@@ -177,7 +178,7 @@ fn read_percent(text: Str) -> Hundredths? {
   if 0 <= percent <= all_of_it { percent } else { none }
 }
 
-// Reads "2019", or "2018:40 2019:60".
+// Reads "2019", or "2018:40 2019:60". A year at 0% is left out, since there's no such wine.
 fn read_vintages(text: Str) -> List<Vintage>? {
   claim if result is some(vintages) { are_vintages_in(text.word_list(), vintages) }
 
@@ -188,10 +189,14 @@ fn read_vintages(text: Str) -> List<Vintage>? {
 
     (digits, share) = word.cut(':')
     year = try Year.of(try digits.to_int())
-    vintages.push(Vintage { year, percent: try read_percent(share else "100") })
+    percent = try read_percent(share else "100")
+    vintage = Vintage { year, percent }
+    proof one_more_word(text.word_list()[..at], vintages, text.word_list()[at], vintage)
+    prove text.word_list()[..at + 1] == text.word_list()[..at] + [text.word_list()[at]]
+    if percent > 0 { vintages.push(vintage) }
   }
 
-  if vintages.is_empty() { none } else { vintages }
+  if words.is_empty() { none } else { vintages }
 }
 
 // Every tier's blend reaches back to the solera's earliest vintage, so that any two can be mixed.

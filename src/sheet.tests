@@ -52,11 +52,11 @@ test "refuses other bad cells" {
   }
 
   for cell in ["-1", "lots"] { expect mistake_in("A,9,2,{cell},2020") == :bad_max_transfer }
-  for cell in ["", "19", "2020:", "2019:-5 2020:105"] {
+  for cell in ["", "19", "2020:", "2019:-5 2020:105", "19:0 2020"] {
     expect mistake_in("A,9,2,,{cell}") == :bad_vintages
   }
 
-  for cell in ["2019 2020", "2019:50 2020:49.99"] {
+  for cell in ["2019 2020", "2019:50 2020:49.99", "2020:0"] {
     expect mistake_in("A,9,2,,{cell}") == :not_whole
   }
 }

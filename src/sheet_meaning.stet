@@ -23,7 +23,8 @@ spec fn is_tier_of(tier: Tier, cells: Cells, start: Int) -> Bool {
   tier.name == cells.tier
     and are_amounts_in(cells, tier.volume, tier.loss, tier.max_transfer)
     and (every word in words {
-      year_in(word) is some(year) and 0 < start - year < tier.wine.parts.size
+      year_in(word) is some(year)
+        and (share_in(word) == 0 or 0 < start - year < tier.wine.parts.size)
     })
     and tier.wine.whole.value() == 10_000
     and every age, part in tier.wine.parts { part.value() == listed(words, start - age) }
@@ -70,22 +71,44 @@ spec fn is_row_of(row: Row, cells: Cells) -> Bool {
     and are_vintages_in(cells.vintages.word_list(), row.vintages)
 }
 
+// They're just the years that the words give some wine to, and have the same shares.
 spec fn are_vintages_in(words: [List<u8>], vintages: [Vintage]) -> Bool {
-  vintages.size == words.size and every at, vintage in vintages {
-    year_in(words[at]) == Int(vintage.year) and share_in(words[at]) == vintage.percent.units
-  }
+  (every word in words {
+    year_in(word) is some(year)
+      and (share_in(word) == 0 or vintages.any(vintage => vintage.year == year))
+  })
+    and (every vintage in vintages { listed(words, vintage.year) > 0 })
+    and every year: Int {
+      0 <= total_of(vintages, year) and total_of(vintages, year) == listed(words, year)
+    }
 }
 
 spec fn total_of(vintages: [Vintage], year: Int) -> Int {
   vintages.sum(vintage => if vintage.year == year { vintage.percent.units } else { 0 })
 }
 
-proof fn each_year_was_written(rows: [Row], written: [Cells], year: Int) {
+proof fn one_more_word(words: [List<u8>], vintages: [Vintage], word: List<u8>, next: Vintage) {
+  require are_vintages_in(words, vintages), next.percent >= 0
+  require year_in(word) == Int(next.year), share_in(word) == next.percent.units
+  claim if next.percent == 0 { are_vintages_in(words + [word], vintages) }
+  claim if next.percent > 0 { are_vintages_in(words + [word], vintages + [next]) }
+
+  prove every year: Int {
+    listed(words + [word], year)
+      == listed(words, year) + if next.year == year { next.percent.units } else { 0 }
+  }
+
+  prove every year: Int {
+    total_of(vintages + [next], year)
+      == total_of(vintages, year) + if next.year == year { next.percent.units } else { 0 }
+  }
+}
+
+proof fn each_year_is_held(rows: [Row], written: [Cells], year: Int) {
   require rows.size == written.size, every at in 0..rows.size { is_row_of(rows[at], written[at]) }
   require rows.flat_map(row => row.vintages.map(vintage => Int(vintage.year))).has(year)
   claim holds_vintage(written, year)
 
   at = rows.find_where(row => row.vintages.map(vintage => Int(vintage.year)).has(year)) else return
-  word = rows[at].vintages.map(vintage => Int(vintage.year)).find(year) else return
-  prove year_in(written[at].vintages.word_list()[word]) == year
+  prove listed(written[at].vintages.word_list(), year) > 0
 }
