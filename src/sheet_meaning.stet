@@ -87,28 +87,16 @@ spec fn total_of(vintages: [Vintage], year: Int) -> Int {
   vintages.sum(vintage => if vintage.year == year { vintage.percent.units } else { 0 })
 }
 
+// A word at 0% adds no vintage, and any other adds its own.
 proof fn one_more_word(words: [List<u8>], vintages: [Vintage], word: List<u8>, next: Vintage) {
   require are_vintages_in(words, vintages), next.percent >= 0
   require year_in(word) == Int(next.year), share_in(word) == next.percent.units
   claim if next.percent == 0 { are_vintages_in(words + [word], vintages) }
   claim if next.percent > 0 { are_vintages_in(words + [word], vintages + [next]) }
-
-  prove every year: Int {
-    listed(words + [word], year)
-      == listed(words, year) + if next.year == year { next.percent.units } else { 0 }
-  }
-
-  prove every year: Int {
-    total_of(vintages + [next], year)
-      == total_of(vintages, year) + if next.year == year { next.percent.units } else { 0 }
-  }
 }
 
 proof fn each_year_is_held(rows: [Row], written: [Cells], year: Int) {
   require rows.size == written.size, every at in 0..rows.size { is_row_of(rows[at], written[at]) }
   require rows.flat_map(row => row.vintages.map(vintage => Int(vintage.year))).has(year)
   claim holds_vintage(written, year)
-
-  at = rows.find_where(row => row.vintages.map(vintage => Int(vintage.year)).has(year)) else return
-  prove listed(written[at].vintages.word_list(), year) > 0
 }
