@@ -19,6 +19,10 @@ fn answer(cellar: Sheet, chosen: Plan, options: Options) -> Text {
 }
 
 fn read_sheet(options: Options) -> Sheet {
+  claim if succeeds {
+    any sheet.read(_, start) returned read { start == options.start and read == result }
+  }
+
   bytes = io.reader_or_stdin(options.file.path()).read_all()
 
   // Only a tier's name can be outside ASCII, so another encoding can't change a figure.
@@ -33,6 +37,9 @@ fn main() -> u8 {
   claim before read_sheet(used) {
     any cli.read<Options>(_, _, _, _, _) returned given { used == given }
   }
+
+  // It can't exit without an answer, unless it stops at the options or refuses the sheet.
+  claim cli.read<Options> failed _ or read_sheet returned _ or (read_sheet failed _ and result == 2)
 
   // What's printed, and the exit code, come from the plan for that sheet and those options.
   claim every read_sheet(given) returned read {

@@ -57,6 +57,14 @@ test "judges the manager's own count" with scenarios {
   })
 }
 
+test "the tables are titled with her own count, and not the one that's offered" with scenarios {
+  cases = each(100, 300)
+  with_tool(() => {
+    expect run_command("tawny --age 8 --cases {cases}").stdout
+      .contains("\nYearly transfers in litres, at {cases} cases a year\n")
+  })
+}
+
 test "doesn't say \"up to\" if only a single case would miss the target" with scenarios {
   with_tool(() => {
     write_file("a", "{header}A,900,80,,1732\nB,900,0,,2026\nC,90,0,,1937")
