@@ -1,6 +1,13 @@
 # Notes
 
 ## Open questions
+- **Should the first bottling have to be given, or be checked against today's date?** It's taken from
+  the newest vintage, and the headline doesn't name it. Typing 2062 for 2026 in the example ages all
+  the other wine by 36 years, and promises 310 cases in place of 266. If the newest wine is from 2023,
+  it judges bottlings from 2024, which are past. Requiring `--start` would stop both.
+- **Should two rows with the same name be refused?** Each row is its own tier, so a row that's pasted
+  twice, or a row for each barrel, lengthens the solera with no warning. Repeating the example's last
+  row promises 365 cases in place of 266. Refusing would also rule out two tiers called "Criadera".
 - **What are the "yearly transfers" that the manager enters?** Tiers that are topped up leave no
   choice: each one receives what it gave plus what evaporated, so the draw sets every transfer. She
   therefore enters the most that each tier may receive in a year (`max_transfer`), and can enter a
@@ -9,7 +16,11 @@
   assumes once.
 - **What about the years between the forecast and the long run?** The age can dip there and then
   recover. So a draw is judged over 100 years even if fewer are printed. That can recommend fewer
-  cases than the printed years and the settled age alone would allow.
+  cases than the printed years and the settled age alone would allow. A dip can still come later:
+  three 9,000 L tiers of 2026, 1926 and 1900 with no evaporation are offered 33 cases at `--age 90`,
+  and fall to 89.97 between 2158 and 2175. Judging every year would give 32.
+- **Should `--years` have a limit?** It has none. With 14 tiers, 100 years take 0.1 s, but 1,000 take
+  over a minute and a gigabyte, so mistaking it for the last year (`--years 2040`) looks like a hang.
 - **What should be recommended if the most cases work, but some smaller number doesn't?** That can
   happen when an early tier holds very old wine and loses much of it to evaporation. The most is
   still recommended, but as "exactly N" or "M to N", and never as "up to N".
@@ -34,10 +45,11 @@
 - `--start` takes the tiers to be full and as listed in that year. It adds no transfers before it.
 - In the mix, a dash means none of a vintage, and 0.00 means a trace.
 - A tier holds at most a billion litres. Volumes, percentages and the target have at most two
-  decimals, and a case's litres six. More are refused, never rounded. A year has four digits.
+  decimals, and a case's litres six. More are refused, never rounded, unless they're zeros: 9.000 is
+  nine litres, and not nine thousand. A year has four digits.
 - The CSV has commas between cells and a point in numbers. Its columns may be in any order or case.
   Other columns and empty rows are ignored, and a vintage that's named twice has both its shares.
 - Each of the five columns has to be there exactly once, and a row that isn't empty has to have a cell
-  for each heading.
+  for each heading. A row that has only a note in another column isn't empty, so it's refused.
 - A vintage that's listed with 0% is ignored, so it can't move the first bottling or rule out a
   `--start`.

@@ -60,7 +60,7 @@ For every solera, in any run that finishes:
 
 - **The tiers are what the cells say.** If a sheet is accepted, each row becomes one tier, in order,
   with that name, volume, evaporation, limit and share of each vintage, and nothing is rounded. The
-  first bottling is in the chosen year, or else in the year after the newest vintage.
+  first bottling is in your `--start` year, or else in the year after the newest wine that a tier holds.
 - **The mix is exact.** Each vintage's fraction is the one that the model gives, in which no litre of
   it appears or vanishes, and the fractions in every tier always sum to exactly one. The rounded
   percentages total 100, and each is within 0.01 of the exact one.
@@ -70,9 +70,9 @@ For every solera, in any run that finishes:
   first 100 years and in the long run. No larger number can be promised, and nor can the one just
   below the offer. If none is offered, none can be promised. The headline says "up to" only if the
   offer starts at one case.
-- **The tables' figures are for your `--cases`, or else for the most that's offered.** Unless output is
-  lost, the exit code is 0 just when that number can be promised. Then every bottled age in the
-  forecast meets the target.
+- **The tables' figures are for your `--cases`, or else for the most that's offered.** Once the sheet
+  is accepted, and unless output is lost, the exit code is 0 just when that number can be promised.
+  Then every bottled age in the forecast meets the target. A sheet that's refused exits with 2.
 - **The reason for refusing a number is true,** and is the first that applies: a shortage in the oldest
   tier that has one, the long run, or the first year that's too young.
 - **The ages obey the recurrence above.** In any tier that receives wine, they come as close as you like
@@ -84,16 +84,16 @@ For every solera, in any run that finishes:
 
 These are only tested:
 
-- **Before the cells:** reading the file and the options, passing `--start` to the reader, splitting
-  the CSV and finding its columns, and that good input is accepted at all. Generated sheets are read
-  back, with their columns in any order.
-- **After the figures:** that each is put in the right sentence, row and column with the right year,
-  how litres, counts and percentages are written, and reducing `--exact` fractions to lowest terms. On
-  generated sheets, every figure in the tables is compared with a separate, exact cellar that pours
-  litres (src/cellar_model.tests).
-- **The exit codes** for bad input and lost output.
+- **Before the cells:** reading the file and the options, splitting the CSV and finding its columns,
+  and that good input is accepted at all. Generated sheets are read back, with their columns in any
+  order, and give the same tiers however their vintages are listed.
+- **After the figures:** that the printed text shows the proved figures and reasons, each in the right
+  sentence, row and column with the right year, how litres, counts and percentages are written, and
+  reducing `--exact` fractions to lowest terms. On generated sheets, every figure in the tables is
+  compared with a separate, exact cellar that pours litres (src/cellar_model.tests).
+- **The exit codes** for bad options and lost output.
 - **That a run finishes,** with no crash and in reasonable time. test/large.sh tries the largest
-  volumes. `--years` has no limit, and thousands of years are slow.
+  volumes. `--years` has no limit, and a thousand years can take minutes.
 
 The limits on the options and the cells, and that a tier's starting percentages total 100, are checked
 at run time, and input that breaks one is refused.
