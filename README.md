@@ -34,7 +34,7 @@ vintage mix in the last year.
 | Option | Meaning |
 |-|-|
 | `--age YEARS` | The least average age of the bottled wine. Required. |
-| `--years N` | How many years to print. The default is 15. |
+| `--years N` | How many years to print, from 1 to 200. The default is 15. |
 | `--cases N` | Judge and forecast your own yearly draw. |
 | `--case-litres LITRES` | The wine in a case. The default is 9, or twelve 750 ml bottles. |
 | `--start YEAR` | The first bottling. The default is the year after the newest vintage. |
@@ -93,7 +93,7 @@ These are only tested:
   compared with a separate, exact cellar that pours litres (src/cellar_model.tests).
 - **The exit codes** for bad options and lost output.
 - **That a run finishes,** with no crash and in reasonable time. test/large.sh tries the largest
-  volumes. `--years` has no limit, and a thousand years can take minutes.
+  volumes, and 200 years of 20 tiers.
 
 The limits on the options and the cells, and that a tier's starting percentages total 100, are checked
 at run time, and input that breaks one is refused.

@@ -6,7 +6,7 @@ import cli
 import io
 import system
 import ./advice
-import ./options { Options }
+import ./options { Options, explained }
 import ./plan { Plan }
 import ./report
 import ./sheet { Sheet }
@@ -49,7 +49,7 @@ fn main() -> u8 {
     }
   }
 
-  options = cli.read<Options>("solera") catch e { return cli.report(e) }
+  options = cli.read<Options>("solera") catch e { return cli.report(explained(e)) }
   cellar = read_sheet(options) catch e { return report_error(2, "{e}") }
   chosen = plan.make(cellar.solera, options)
   text = answer(cellar, chosen, options)

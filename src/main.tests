@@ -146,6 +146,30 @@ test "refuses bad input" with scenarios {
   })
 }
 
+test "refuses more than 200 years, before it reads the sheet" with scenarios {
+  years = each("201", "2040", "99999999999999999999")
+  with_tool(() => {
+    for file in ["tawny", "missing"] {
+      expect run_command("{file} --age 8 --years {years}") == refusal(
+        "--years: has to be from 1 to 200, as it's a number of years and not a year (see --help)"
+      )
+    }
+  })
+}
+
+test "takes 200 years, as the help says" with scenarios {
+  with_tool(() => {
+    expect run_command("--help").stdout.contains("how many years to print, from 1 to 200")
+    run = run_command("tawny --age 8 --years 200 --cases 500")
+    expect run.exit_code == 1 and run.stdout == """
+      Promise up to 266 cases a year (2,394 L) for an average age of at least 8 years.
+      At 267 cases a year, the wine bottled in 2031 would be too young.
+      At 500 cases a year, 2nd criadera would need more than its max_transfer.
+
+      """
+  })
+}
+
 // Two tiers that are half replaced each year, so the figures can be checked by hand.
 const halves = "{header}Young,180,0,,2026\nOld,180,5,,2024\n"
 

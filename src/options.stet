@@ -8,6 +8,9 @@ pub type TargetAge = Years where it >= 0, "can't be negative"
 pub type CaseSize = Litres where 0 < it <= max_volume, "has to be above 0, and at most 1000000000"
 pub type Count = Int where it >= 1, "has to be at least 1"
 
+pub type YearCount = Count
+  where it <= 200, "has to be from 1 to 200, as it's a number of years and not a year"
+
 // Forecasts the ages in a solera, and finds the most cases that can be promised each year.
 //
 // FILE is a CSV with a row for each tier, youngest first, and the columns
@@ -15,7 +18,7 @@ pub type Count = Int where it >= 1, "has to be at least 1"
 pub data Options {
   file: cli.FileOrDash,
   age: TargetAge,             // the least average age of the bottled wine
-  years: Count = 15,          // how many years to print
+  years: YearCount = 15,      // how many years to print, from 1 to 200
   cases: Count?,              // try this many cases a year, in place of the most
   case_litres: CaseSize = 9,  // the wine in one case
   start: Year?,               // the first bottling, if not the year after the newest vintage
@@ -31,4 +34,13 @@ pub Options is cli.Cli {
   cases as "--cases N",
   case_litres as "--case-litres LITRES",
   start as "--start YEAR"
+}
+
+// cli refuses a number that's too long for an Int before it gets to YearCount's message.
+pub fn explained(take refusal: cli.Error) -> cli.Error {
+  if "{refusal}" != "--years is out of range" { return refusal }
+  cli.invalid(
+    "solera",
+    "--years: has to be from 1 to 200, as it's a number of years and not a year",
+  )
 }

@@ -1,5 +1,5 @@
 #!/bin/sh
-# Runs the built program, $PROGRAM, on the largest volumes and on a long forecast.
+# Runs the built program, $PROGRAM, on the largest volumes and on the longest forecast.
 set -eu
 
 header=tier,litres,evaporation_percent,max_transfer,vintages
@@ -19,12 +19,12 @@ echo "$header" > deep.csv
 for tier in $(seq 1 20); do
   echo "Tier $tier,$((999999999 - tier * 7919)).37,0.37,,$((2027 - tier * 2))" >> deep.csv
 done
-"$PROGRAM" - --age 30 --years 150 < deep.csv > out
+"$PROGRAM" - --age 30 --years 200 < deep.csv > out
 expect_line '^Total( +100\.00){20}$'
 
-# All 150 bottlings and the long run meet the target.
+# All 200 bottlings and the long run meet the target.
 old_enough=$(sed -n '/^Year /,/^Long run/p' out | awk 'NR > 1 && $NF >= 30' | wc -l)
-[ "$old_enough" -eq 151 ] || { echo "only $old_enough of 151 ages meet the target"; exit 1; }
+[ "$old_enough" -eq 201 ] || { echo "only $old_enough of 201 ages meet the target"; exit 1; }
 
 # Among trillions of counts, it finds where the smaller ones start to fail.
 printf '%s\n' "$header" A,900000000,80,,1727 B,900000000,0,,2026 C,90000000,0,,1927 > gap.csv
