@@ -21,8 +21,12 @@ examples/cape-tawny.csv does:
 Then choose an age:
 
     $ tmp/main examples/cape-tawny.csv --age 8
-    Promise up to 266 cases a year (2,394 L) for an average age of at least 8 years.
+    Promise up to 266 cases a year (2,394 L) from 2027 for an average age of at least 8 years.
     At 267 cases a year, the wine bottled in 2031 would be too young.
+
+**Check the year in the headline.** It's the first bottling: your `--start`, which is optional, or else
+the year after the newest vintage. The program doesn't look at today's date, so the same input always
+gives the same answer. But a mistyped vintage or an old sheet moves that year, and the promise with it.
 
 "Up to" means that every smaller number of cases is safe too. Rarely, one isn't: old wine in an early
 tier can evaporate before a small draw has moved it along. Then it says "Promise 13 to 14 cases" or

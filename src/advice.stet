@@ -7,20 +7,24 @@ import ./solera { Litres }
 // The offer, why the counts on either side of it fail, and a verdict on the count that was asked
 // for.
 pub fn recommendation(sheet: Sheet, goal: Goal, offer: Offer?, asked: Int?) -> Text {
+  claim result.starts_with(headline(goal, offer, sheet.start))
+
   var counts: List<Int> = [(offer?.most else 0) + 1]
   if offer is some(range) and range.fewest > 1 { counts.push(range.fewest - 1) }
   if asked is some(cases) { counts.push_unique(cases) }
 
-  "{headline(goal, offer)}\n{counts.map(cases => verdict(sheet, goal, cases)).join("")}"
+  "{headline(goal, offer, sheet.start)}\n{counts.map(cases => verdict(sheet, goal, cases)).join("")}"
 }
 
-fn headline(goal: Goal, offer: Offer?) -> Text {
+fn headline(goal: Goal, offer: Offer?, start: Int) -> Text {
   claim result.starts_with("Promise up to") == (offer?.fewest == 1)
   claim result.starts_with("No cases") == (offer is none)
+  claim result.contains(" from {start} for ")
 
   age = goal.age.text().without_trailing_zeros()
   target = "an average age of at least {age} {if goal.age == 1 { "year" } else { "years" }}"
-  some(Offer { fewest, most }) = offer else return "No cases can be promised for {target}."
+  terms = " from {start} for {target}."
+  some(Offer { fewest, most }) = offer else return "No cases can be promised{terms}"
   litres = litres_text(goal.case_size * most)
   amount = if fewest == 1 {
     "up to {yearly(most)} ({litres} L)"
@@ -30,7 +34,7 @@ fn headline(goal: Goal, offer: Offer?) -> Text {
     "{fewest.with_commas()} to {yearly(most)} ({litres_text(goal.case_size * fewest)} to {litres} L)"
   }
 
-  "Promise {amount} for {target}."
+  "Promise {amount}{terms}"
 }
 
 fn verdict(sheet: Sheet, goal: Goal, cases: Int) -> Text {

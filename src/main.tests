@@ -22,7 +22,7 @@ test "says how much can be promised, and why no more" with scenarios {
       == (
         0,
         """
-          Promise up to 266 cases a year (2,394 L) for an average age of at least 8 years.
+          Promise up to 266 cases a year (2,394 L) from 2027 for an average age of at least 8 years.
           At 267 cases a year, the wine bottled in 2031 would be too young.
           """,
       )
@@ -30,7 +30,7 @@ test "says how much can be promised, and why no more" with scenarios {
       == (
         0,
         """
-          Promise up to 790 cases a year (3,555 L) for an average age of at least 1 year.
+          Promise up to 790 cases a year (3,555 L) from 2027 for an average age of at least 1 year.
           At 791 cases a year, 2nd criadera would need more than its max_transfer.
           """,
       )
@@ -38,7 +38,7 @@ test "says how much can be promised, and why no more" with scenarios {
       == (
         1,
         """
-          No cases can be promised for an average age of at least 10 years.
+          No cases can be promised from 2027 for an average age of at least 10 years.
           At 1 case a year, the wine bottled in 2027 would be too young.
           """,
       )
@@ -69,7 +69,7 @@ test "doesn't say \"up to\" if only a single case would miss the target" with sc
   with_tool(() => {
     write_file("a", "{header}A,900,80,,1732\nB,900,0,,2026\nC,90,0,,1937")
     expect advice_for("a --age 22 --case-litres 23.5").1 == """
-      Promise exactly 2 cases a year (47 L) for an average age of at least 22 years.
+      Promise exactly 2 cases a year (47 L) from 2027 for an average age of at least 22 years.
       At 3 cases a year, the wine would be too young in the long run.
       At 1 case a year, the wine bottled in 2038 would be too young.
       """
@@ -92,7 +92,7 @@ test "doesn't say \"up to\" if a smaller count would miss the target" with scena
       == (
         0,
         """
-          Promise exactly 5 cases a year (45 L) for an average age of at least 22 years.
+          Promise exactly 5 cases a year (45 L) from 2027 for an average age of at least 22 years.
           At 6 cases a year, the wine would be too young in the long run.
           At 4 cases a year, the wine bottled in 2035 would be too young.
           At 2 cases a year, the target is met.
@@ -104,7 +104,7 @@ test "doesn't say \"up to\" if a smaller count would miss the target" with scena
       == (
         1,
         """
-          Promise 13 to 14 cases a year (117 to 126 L) for an average age of at least 33 years.
+          Promise 13 to 14 cases a year (117 to 126 L) from 2026 for an average age of at least 33 years.
           At 15 cases a year, the wine would be too young in the long run.
           At 12 cases a year, the wine bottled in 2031 would be too young.
           """,
@@ -117,6 +117,70 @@ test "a vintage that she has none of doesn't change the promise" with scenarios 
   with_tool(() => {
     write_file("a", tawny.replace(",2026", ",2026:100 2027:0"))
     expect advice_for("a {options}") == advice_for("tawny {options}")
+  })
+}
+
+test "the headline shows a mistyped vintage" with scenarios {
+  with_tool(() => {
+    expect run_command("- --age 8 --years 1", input: tawny.replace(",2026", ",2062"))
+      == CommandResult {
+        exit_code: 0,
+        stdout: """
+          Promise up to 310 cases a year (2,790 L) from 2063 for an average age of at least 8 years.
+          At 311 cases a year, the wine would be too young in the long run.
+
+          Yearly transfers in litres, at 310 cases a year
+          Tier          Volume  Evaporates  Gives  Receives
+          2nd criadera   9,000         360  3,375     3,735
+          1st criadera   9,000         315  3,060     3,375
+          Solera         9,000         270  2,790     3,060
+
+          Average age in years at each bottling
+          Year      2nd criadera  1st criadera  Solera (bottled)
+          2063              1.00         39.60             45.75
+          Long run          2.40          5.07              8.01
+
+          Vintage mix in 2063, in percent
+          Vintage  2nd criadera  1st criadera  Solera (bottled)
+          2015                -             -             25.00
+          2018                -             -             75.00
+          2023                -         60.00                 -
+          2024                -         40.00                 -
+          2062           100.00             -                 -
+          Total          100.00        100.00            100.00
+
+          """,
+      }
+  })
+}
+
+test "the headline gives her own start, even if nothing can be promised" with scenarios {
+  with_tool(() => {
+    write_file("a", "{header}Criadera 2,900,4,,2026\nCriadera 1,900,3,,2022\n")
+    expect run_command("a --age 7 --years 1 --start 2028") == CommandResult {
+      exit_code: 1,
+      stdout: """
+        No cases can be promised from 2028 for an average age of at least 7 years.
+        At 1 case a year, the wine bottled in 2028 would be too young.
+
+        Yearly transfers in litres, at 0 cases a year
+        Tier        Volume  Evaporates  Gives  Receives
+        Criadera 2     900          36     27        63
+        Criadera 1     900          27      0        27
+
+        Average age in years at each bottling
+        Year      Criadera 2  Criadera 1 (bottled)
+        2028            2.00                  6.00
+        Long run       14.28                 47.61
+
+        Vintage mix in 2028, in percent
+        Vintage  Criadera 2  Criadera 1 (bottled)
+        2022              -                100.00
+        2026         100.00                     -
+        Total        100.00                100.00
+
+        """,
+    }
   })
 }
 
@@ -162,7 +226,7 @@ test "takes 200 years, as the help says" with scenarios {
     expect run_command("--help").stdout.contains("how many years to print, from 1 to 200")
     run = run_command("tawny --age 8 --years 200 --cases 500")
     expect run.exit_code == 1 and run.stdout == """
-      Promise up to 266 cases a year (2,394 L) for an average age of at least 8 years.
+      Promise up to 266 cases a year (2,394 L) from 2027 for an average age of at least 8 years.
       At 267 cases a year, the wine bottled in 2031 would be too young.
       At 500 cases a year, 2nd criadera would need more than its max_transfer.
 
@@ -176,7 +240,7 @@ const halves = "{header}Young,180,0,,2026\nOld,180,5,,2024\n"
 test "prints the transfers and the ages" with scenarios {
   with_tool(() => {
     expect run_command("- --age 3 --years 3", input: halves).stdout.starts_with("""
-      Promise up to 9 cases a year (81 L) for an average age of at least 3 years.
+      Promise up to 9 cases a year (81 L) from 2027 for an average age of at least 3 years.
       At 10 cases a year, the wine bottled in 2028 would be too young.
 
       Yearly transfers in litres, at 9 cases a year
@@ -392,5 +456,33 @@ test "the headline's count is the one that's forecast, and the last that passes"
         .map(row => row[row.size - 1].to_float() else panic("an age is a number"))
       expect bottled.size == 16 and bottled.all(years => years >= F64(age))
     }
+  })
+}
+
+type LaterYear = Int where 2027 <= it <= 2035
+
+test "the headline's year is the first that's forecast, and the first that's judged" (
+  stack: Stack,
+  start: LaterYear?,
+) with scenarios {
+  casks = filled(stack)
+  newest = casks.flat_map(cask => cask.litres.keys()).max() else panic("the tiers hold wine")
+  year = if start is some(chosen) { Int(chosen) } else { newest + 1 }
+  first_age = casks[casks.size - 1].age_in(year).in_units(100)
+  command = "tiers --years 2{start.map(chosen => " --start {chosen}") else ""}"
+  with_tool(() => {
+    write_file("tiers", sheet_for(stack))
+
+    // The first bottling just reaches one target, and just misses the next.
+    reached = run_command("{command} --age {two_places(first_age)}").stdout
+    missed = run_command("{command} --age {two_places(first_age + 1)}").stdout
+    for output in [reached, missed] {
+      expect output.lines()[0].contains(" from {year} for an average age ")
+      first_row = tables_in(output)[1][1]
+      expect first_row[0] == "{year}" and first_row.last() == two_places(first_age)
+    }
+
+    expect not reached.contains("bottled in {year} ") and missed.starts_with("No cases")
+    expect not missed.contains("bottled in ") or missed.contains("bottled in {year} ")
   })
 }

@@ -12,7 +12,7 @@ expect_line() {
 # at 900 years if 3,333,333.333333… litres are drawn.
 printf '%s\n' "$header" A,1000000000,0,,1000 B,1000000000,0,,9999 C,1000000000,0,,9000 > extreme.csv
 "$PROGRAM" extreme.csv --age 900 --case-litres 0.000001 > out
-expect_line '^Promise up to 3,333,333,333,333 cases'
+expect_line '^Promise up to 3,333,333,333,333 cases .* from 10000 for '
 
 # Volumes with few common factors make the longest fractions.
 echo "$header" > deep.csv
