@@ -13,6 +13,8 @@ examples/cape-tawny.csv does:
     1st criadera,9000,3.5,,2023:60 2024:40
     Solera,9000,3,,2015:25 2018:75
 
+- `tier` is its name. Each tier needs one row, however many barrels it has, and its own name. Spaces at
+  the ends and capitals from A to Z don't make a name different, and a sheet that repeats one is refused.
 - `litres` is the tier's volume when full, and `evaporation_percent` is how much of it is lost a year.
 - `max_transfer` is the most litres that may be moved into the tier in a year, or blank for no limit.
   For the youngest tier, that's the new wine available.

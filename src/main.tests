@@ -210,6 +210,29 @@ test "refuses bad input" with scenarios {
   })
 }
 
+fn repeat_refusal(start: Str) -> CommandResult {
+  refusal("{start}, but each tier needs one row and its own name")
+}
+
+test "refuses a tier that's listed twice" with scenarios {
+  with_tool(() => {
+    expect run_command("- --age 8", input: "{tawny}Solera,9000,3,,2015:25 2018:75\n")
+      == repeat_refusal(`"Solera" is on lines 4 and 5`)
+
+    rows = "Criadera,4500,4,,2026\nSobretabla,9000,3.5,,2023\n\n CRIADERA ,9000,3,,2018\n"
+    expect run_command("- --age 5", input: "{header}{rows}")
+      == repeat_refusal(`"Criadera" is on lines 2 and 5`)
+  })
+}
+
+test "a repeated name can't add a line to the message, or control the terminal" with scenarios {
+  row = "\"A\u{1b}[2K\nB\",90,0,,2026\n"
+  with_tool(() => {
+    expect run_command("- --age 1", input: "{header}{row}{row}")
+      == repeat_refusal(`"A\x1b[2K\x0aB" is on lines 2 and 4`)
+  })
+}
+
 test "refuses more than 200 years, before it reads the sheet" with scenarios {
   years = each("201", "2040", "99999999999999999999")
   with_tool(() => {

@@ -3,6 +3,7 @@ part sheet_meaning
 
 import big { Nat }
 import csv
+import unicode
 import ./blend { Blend }
 import ./fraction { natural }
 import ./solera { Litres, Solera, Tier, max_volume }
@@ -48,7 +49,10 @@ pub table Mistake  | message: Str {
   vintage_too_new  | "every vintage has to be before the year of the first bottling (--start)"
 }
 
-pub type Problem = no_tiers | no_single_column(Column) | on_line(Int, Mistake)
+// The name is as it was written on the first of the two lines.
+pub data Repeat { name: Text, first_line: Int, second_line: Int }
+
+pub type Problem = no_tiers | no_single_column(Column) | on_line(Int, Mistake) | repeated(Repeat)
 
 pub Problem is Shown {
   fn text(self) -> Text {
@@ -56,6 +60,7 @@ pub Problem is Shown {
       :no_tiers => "there are no tiers"
       :no_single_column(column) => "there has to be exactly one column called {column.name}"
       :on_line(line, mistake) => "line {line}: {mistake.message}"
+      :repeated(Repeat { name, first_line, second_line }) => "\"{name}\" is on lines {first_line} and {second_line}, but each tier needs one row and its own name"
     }
   }
 }
@@ -68,6 +73,8 @@ pub data Sheet {
 // Unless a start is chosen, the first bottling is in the year after the newest vintage.
 pub fn read(text: Str, chosen_start: Year?) -> Sheet {
   claim if succeeds { is_sheet_of(result, read_cells(text), chosen_start) }
+  claim if succeeds { have_own_names(result.solera.tiers) }
+  claim if fails Problem(:repeated(found)) { is_first_repeat(found, read_cells(text)) }
 
   written = read_cells(text)
   var rows = List<Row>()
@@ -104,7 +111,31 @@ pub fn read(text: Str, chosen_start: Year?) -> Sheet {
     })
   }
 
+  if first_repeat(written) is some(found) { fail Problem.repeated(found) }
   Sheet { solera: Solera(tiers), start }
+}
+
+// Finds the first row that has the name of an earlier one.
+fn first_repeat(written: [Cells]) -> Repeat? {
+  claim if result is some(found) { is_first_repeat(found, written) } else { has_no_repeat(written) }
+
+  var seen = Map<Text, Size>()
+  for at, cells in written {
+    invariant has_no_repeat(written[..at])
+    invariant every i in 0..at { seen.get(bare_name(written[i].tier)) == i }
+    invariant every name, i in seen { i < at and bare_name(written[i].tier) == name }
+
+    // A cell has only lost its ASCII spaces, and a pasted name can end in a no-break one.
+    key = unicode.trim(cells.tier).lower_ascii()
+    if seen.get(key) is some(first) {
+      earlier = written[first]
+      return Repeat { name: earlier.tier, first_line: earlier.line, second_line: cells.line }
+    }
+
+    seen[key] = at
+  }
+
+  none
 }
 
 // csv's named reader would refuse some empty rows, and two other columns that share a heading.

@@ -84,6 +84,42 @@ test "ignores any empty row, and other columns even if they share a heading" {
   expect read("{text},,B,x,0,,2020", none) fails Problem(:on_line(6, :bad_litres))
 }
 
+// The repeat, if any, in a sheet that has these names from line 2 on.
+fn repeat_among(names: [Str]) -> Repeat? {
+  text = "{header}{names.map(name => "{name},9,0,,2020\n").join("")}"
+  _ = read(text, none) catch Problem(:repeated(found)) { return found }
+  none
+}
+
+test "names are the same, whatever their capitals and the spaces at their ends" {
+  again = each("Añada", "AñADA", "añada", " Añada\t", "\"  añada \"", "\u{a0}Añada \u{a0}")
+  expect repeat_among(["Añada", "B", again])
+    == Repeat { name: "Añada", first_line: 2, second_line: 4 }
+}
+
+test "any other difference makes another name" {
+  names: List<Str> = [
+    "Criadera 1", "Criadera 2", "Criadera  1", "Criadera1", "Criadera", "Añada", "AÑADA", "Anada",
+  ]
+  expect repeat_among(names) is none
+}
+
+test "the first repeat is the one whose second row comes first" {
+  expect repeat_among(["A", "B", "b", "a", "B"])
+    == Repeat { name: "B", first_line: 3, second_line: 4 }
+}
+
+test "a repeat's lines are the file's, even after a cell that has two" {
+  expect repeat_among(["\"A\nB\"", "C", "C"]) == Repeat { name: "C", first_line: 4, second_line: 5 }
+}
+
+test "any other mistake is reported before a repeat" {
+  expect mistake_in(",9,0,,2020\n,9,0,,2020") == :no_name
+  expect read("{header}A,9,0,,2020\nA,9,0,,2020\nB,9,0,,2020:1", none) fails Problem(
+    :on_line(4, :not_whole)
+  )
+}
+
 // A tier with any figures that are allowed. Its litres and percentages are in hundredths.
 data AnyTier { volume: AnyVolume, evaporation: AnyEvaporation, limit: AnyLimit?, mix: AnyMix }
 
@@ -147,8 +183,8 @@ test "reads back any tiers that are allowed" (tiers: AnyTiers, style: Style) {
 // The sheet, or else the message that refuses it.
 fn outcome(mixes: [List<(Int, Int)>], start: Year?) -> (Sheet?, Text) {
   var text: Text = header
-  for mix in mixes {
-    text.add("A,9,0,,{mix.map(((year, share)) => "{year}:{two_places(share)}").join(" ")}\n")
+  for at, mix in mixes {
+    text.add("T{at},9,0,,{mix.map(((year, share)) => "{year}:{two_places(share)}").join(" ")}\n")
   }
 
   sheet = read(text, start) catch e { return (none, "{e}") }

@@ -13,6 +13,38 @@ spec fn is_sheet_of(sheet: Sheet, written: [Cells], chosen_start: Year?) -> Bool
     }
 }
 
+// Spaces at the ends don't count, and nor do capitals from A to Z.
+spec fn bare_name(name: Str) -> Text { unicode.trim(name).lower_ascii() }
+
+spec fn have_own_names(tiers: [Tier]) -> Bool {
+  every later in 0..tiers.size {
+    every earlier in 0..later {
+      bare_name(tiers[earlier].name) != bare_name(tiers[later].name)
+    }
+  }
+}
+
+spec fn has_no_repeat(written: [Cells]) -> Bool {
+  every later in 0..written.size {
+    every earlier in 0..later {
+      bare_name(written[earlier].tier) != bare_name(written[later].tier)
+    }
+  }
+}
+
+// The two rows do share that name, and no row before the second repeats one.
+spec fn is_first_repeat(found: Repeat, written: [Cells]) -> Bool {
+  any later in 0..written.size {
+    has_no_repeat(written[..later])
+      and written[later].line == found.second_line
+      and any earlier in 0..later {
+        written[earlier].line == found.first_line
+          and written[earlier].tier == found.name
+          and bare_name(written[earlier].tier) == bare_name(written[later].tier)
+      }
+  }
+}
+
 // Some tier has wine of this year. Naming it at 0% isn't enough.
 spec fn holds_vintage(written: [Cells], year: Int) -> Bool {
   any cells in written { listed(cells.vintages.word_list(), year) > 0 }

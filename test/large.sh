@@ -33,6 +33,13 @@ expect_line '^Promise 4,741,006 to 5,281,500 cases'
 "$PROGRAM" gap.csv --age 22 --case-litres 0.000001 > out
 expect_line '^Promise 42,669,052,615,024 to 47,533,508,435,041 cases'
 
+# A row for each of 100,000 barrels, with the first one pasted again at the end.
+{ echo "$header"; seq 1 100000 | sed 's/.*/Barrel &,225,3,,2026/'; echo 'barrel 1,225,3,,2026'; } > barrels.csv
+code=0
+"$PROGRAM" barrels.csv --age 8 2> out || code=$?
+[ "$code" -eq 2 ] || { echo "a repeated name exited with $code"; exit 1; }
+expect_line '^solera: "Barrel 1" is on lines 2 and 100002,'
+
 # Advice that couldn't be written mustn't exit as if it had been.
 if [ -w /dev/full ]; then
   code=0
