@@ -25,7 +25,8 @@ None.
 - Every headline names the first bottling, whether it came from `--start` or the newest vintage.
   Today's date is never used.
 - Names are the same if they differ only in spaces at their ends (no-break spaces too), or in capitals
-  from A to Z. Spaces inside a name count, and so do accents.
+  from A to Z. Spaces inside a name count, and so do accents, even in a file that isn't UTF-8, where
+  they're all printed as the same mark.
 - A sheet that repeats a name is refused. The message is for the first row that repeats one, and gives
   the name as it was first written and both lines. Any other mistake in the sheet is reported first.
 - The target is for the bottled wine, from the very first bottling, and a tie meets it. If the wine

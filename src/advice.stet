@@ -53,7 +53,7 @@ fn describe(found: Obstacle, sheet: Sheet) -> Text {
 }
 
 fn tier_name(sheet: Sheet, at: Size) -> Text {
-  printf.replace_control_chars(sheet.solera.tiers[at].name)
+  printf.replace_control_chars(sheet.solera.tiers[at].label())
 }
 
 pub fn yearly(cases: Int) -> Text { "{cases.with_noun("case", "cases")} a year" }

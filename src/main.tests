@@ -225,6 +225,24 @@ test "refuses a tier that's listed twice" with scenarios {
   })
 }
 
+// These are "Vat ½" and "Vat ¼", as a spreadsheet saves them in Windows-1252.
+test "names that aren't UTF-8 are still told apart, and are printed as before" with scenarios {
+  half = concat(["Vat ", [u8(0xbd)], ",900,2,,2026\n"])
+  quarter = concat(["Vat ", [u8(0xbc)], ",900,2,,2020\n"])
+  with_tool(() => {
+    write_file("a", concat([header, half, quarter]))
+    run = run_command("a --age 1 --years 1")
+    expect run.exit_code == 0
+    expect run.stdout.contains(", Vat \u{fffd} would have to give more than it holds.\n")
+    expect run.stdout.contains("\nVat \u{fffd}     900  ")
+    expect run.stdout.contains("\nYear      Vat \u{fffd}  Vat \u{fffd} (bottled)\n")
+    expect run_command("a --age 1 --exact").stdout.contains("\nVat \u{fffd}  average age ")
+
+    write_file("a", concat([header, half, quarter, half]))
+    expect run_command("a --age 1") == repeat_refusal(`"Vat \x{bd}" is on lines 2 and 4`)
+  })
+}
+
 test "a repeated name can't add a line to the message, or control the terminal" with scenarios {
   row = "\"A\u{1b}[2K\nB\",90,0,,2026\n"
   with_tool(() => {

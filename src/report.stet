@@ -30,7 +30,7 @@ fn transfer_table(solera: Solera, transfers: [Transfer]) -> Text {
   for at, tier in solera.tiers {
     transfer = transfers[at]
     amounts = [tier.volume, tier.loss, transfer.given, transfer.received]
-    rows.push(row(tier.name, amounts.map(litres_text)))
+    rows.push(row(tier.label(), amounts.map(litres_text)))
   }
 
   lay_out(rows)
@@ -71,7 +71,7 @@ fn mix_table(solera: Solera, blends: [Blend], year: Int) -> Text {
 fn exact_mix(solera: Solera, outlook: Outlook, year: Int) -> Text {
   var rows = List<List<Text>>()
   for at, blend in outlook.future.last_blends {
-    name = solera.tiers[at].name
+    name = solera.tiers[at].label()
     for age, part in reverse blend.parts {
       if not part.is_zero() {
         rows.push(row(name, ["{year - age}", blend.share(age).exact_text()]))
@@ -87,7 +87,7 @@ fn exact_mix(solera: Solera, outlook: Outlook, year: Int) -> Text {
 }
 
 fn tier_headings(solera: Solera) -> List<Text> {
-  var headings = solera.tiers.map(tier => tier.name)
+  var headings = solera.tiers.map(tier => tier.label())
   headings[solera.oldest()].add(" (bottled)")
   headings
 }

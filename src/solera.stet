@@ -3,6 +3,7 @@
 // Once a year, after evaporation, the draw is bottled from the oldest tier. Then each tier, oldest
 // first, is topped up from the next younger one, and the youngest is topped up with new wine.
 import big { Nat }
+import system
 import ./blend { Blend }
 import ./fraction { natural, quotient }
 
@@ -19,6 +20,9 @@ pub data Tier {
   max_transfer: Litres?,  // the most that it may receive in a year
   wine: Blend,            // just before the first bottling
 } where 0 <= loss < volume <= max_volume
+
+// The name to print, with U+FFFD for any bytes that weren't UTF-8.
+pub fn Tier.label(self) -> Text { system.raw_name_bytes(@name).utf8_lossy() }
 
 // The tiers run from the youngest to the oldest. `scale` is a common multiple of their volumes, so
 // any transfer is a whole number of `scale`ths of its tier, and all tiers can share one
