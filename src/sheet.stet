@@ -121,7 +121,7 @@ fn first_repeat(written: [Cells]) -> Repeat? {
 
   var seen = Map<Text, Size>()
   for at, cells in written {
-    invariant has_no_repeat(written[..at])
+    // `seen` has just the names so far, each with the only row that has it.
     invariant every i in 0..at { seen.get(bare_name(written[i].tier)) == i }
     invariant every name, i in seen { i < at and bare_name(written[i].tier) == name }
 
