@@ -67,6 +67,11 @@ For every solera, in any run that finishes:
 - **The tiers are what the cells say.** If a sheet is accepted, each row becomes one tier, in order,
   with that name, volume, evaporation, limit and share of each vintage, and nothing is rounded. The
   first bottling is in your `--start` year, or else in the year after the newest wine that a tier holds.
+- **No two tiers in an accepted sheet have the same name,** even if spaces at the ends and capitals
+  from A to Z are ignored. If a sheet is refused for a repeat, the two rows do share that name, and
+  it's the first repeat.
+- **The headline names the first bottling,** which is the first year that the promise is judged on, and
+  the year of the forecast's first ages. That the table labels them with that year is only tested.
 - **The mix is exact.** Each vintage's fraction is the one that the model gives, in which no litre of
   it appears or vanishes, and the fractions in every tier always sum to exactly one. The rounded
   percentages total 100, and each is within 0.01 of the exact one.
@@ -90,14 +95,14 @@ For every solera, in any run that finishes:
 
 These are only tested:
 
-- **Before the cells:** reading the file and the options, splitting the CSV and finding its columns,
-  and that good input is accepted at all. Generated sheets are read back, with their columns in any
-  order, and give the same tiers however their vintages are listed.
+- **Before the cells:** reading the file and the options, splitting the CSV, numbering its lines and
+  finding its columns, and that good input is accepted at all. Generated sheets are read back, with
+  their columns in any order, and give the same tiers however their vintages are listed.
 - **After the figures:** that the printed text shows the proved figures and reasons, each in the right
   sentence, row and column with the right year, how litres, counts and percentages are written, and
   reducing `--exact` fractions to lowest terms. On generated sheets, every figure in the tables is
   compared with a separate, exact cellar that pours litres (src/cellar_model.tests).
-- **The exit codes** for bad options and lost output.
+- **The exit codes** for bad options and lost output, and the wording of error messages.
 - **That a run finishes,** with no crash and in reasonable time. test/large.sh tries the largest
   volumes, and 200 years of 20 tiers.
 

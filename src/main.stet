@@ -12,6 +12,8 @@ import ./report
 import ./sheet { Sheet }
 
 fn answer(cellar: Sheet, chosen: Plan, options: Options) -> Text {
+  claim result.starts_with(advice.recommendation(cellar, chosen.goal, chosen.offer, options.cases))
+
   var text = advice.recommendation(cellar, chosen.goal, chosen.offer, options.cases)
   for section in report.tables(cellar, chosen, options.exact) { text.add("\n{section}") }
 
