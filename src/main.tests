@@ -120,6 +120,72 @@ test "a vintage that she has none of doesn't change the promise" with scenarios 
   })
 }
 
+test "the example's headline and tables start in the same year" with scenarios {
+  with_tool(() => {
+    expect run_command("tawny --age 8 --years 1") == CommandResult {
+      exit_code: 0,
+      stdout: """
+        Promise up to 266 cases a year (2,394 L) from 2027 for an average age of at least 8 years.
+        At 267 cases a year, the wine bottled in 2031 would be too young.
+
+        Yearly transfers in litres, at 266 cases a year
+        Tier          Volume  Evaporates  Gives  Receives
+        2nd criadera   9,000         360  2,979     3,339
+        1st criadera   9,000         315  2,664     2,979
+        Solera         9,000         270  2,394     2,664
+
+        Average age in years at each bottling
+        Year      2nd criadera  1st criadera  Solera (bottled)
+        2027              1.00          3.60              9.75
+        Long run          2.69          5.71              9.09
+
+        Vintage mix in 2027, in percent
+        Vintage  2nd criadera  1st criadera  Solera (bottled)
+        2015                -             -             25.00
+        2018                -             -             75.00
+        2023                -         60.00                 -
+        2024                -         40.00                 -
+        2026           100.00             -                 -
+        Total          100.00        100.00            100.00
+
+        """,
+    }
+  })
+}
+
+test "an exact offer's headline and tables start in the same year" with scenarios {
+  with_tool(() => {
+    write_file("a", "{header}A,900,80,,1727\nB,900,0,,2026\nC,90,0,,1927\n")
+    expect run_command("a --age 22 --years 1") == CommandResult {
+      exit_code: 0,
+      stdout: """
+        Promise exactly 5 cases a year (45 L) from 2027 for an average age of at least 22 years.
+        At 6 cases a year, the wine would be too young in the long run.
+        At 4 cases a year, the wine bottled in 2035 would be too young.
+
+        Yearly transfers in litres, at 5 cases a year
+        Tier  Volume  Evaporates  Gives  Receives
+        A        900         720     45       765
+        B        900           0     45        45
+        C         90           0     45        45
+
+        Average age in years at each bottling
+        Year           A      B  C (bottled)
+        2027      300.00   1.00       100.00
+        Long run    1.17  21.17        23.17
+
+        Vintage mix in 2027, in percent
+        Vintage       A       B  C (bottled)
+        1727     100.00       -            -
+        1927          -       -       100.00
+        2026          -  100.00            -
+        Total    100.00  100.00       100.00
+
+        """,
+    }
+  })
+}
+
 test "the headline shows a mistyped vintage" with scenarios {
   with_tool(() => {
     expect run_command("- --age 8 --years 1", input: tawny.replace(",2026", ",2062"))
