@@ -5,25 +5,38 @@ None.
 
 ## Rules that must always hold
 1. The vintage fractions in every tier always sum to exactly one.
-2. No transfer takes more than a tier holds, and every tier ends the year exactly full.
-3. A recommended draw meets my age target in every forecast year and in the long run.
+2. No transfer in any year takes more than a tier holds or passes its limit, and every tier ends the
+   year exactly full.
+3. At any count that's offered, every order and every judged year's promise is bottled in full at my
+   target age or more, and the long run meets that target too.
 4. I couldn't promise more whole cases than it recommends.
 5. The wine is never younger than the age that I'm shown.
 6. Every count that it offers is safe, so "up to N cases" means that any smaller number is safe too.
 7. No two tiers in an accepted sheet have the same name.
-8. The year in the headline is the first year that the promise was judged on, and the first year of
-   the forecast.
+8. The year in the headline is the promise's first year. The judging and the forecast begin in the
+   opening year, which is the same year unless `--from` moves the promise.
+9. `--from earliest` never passes over a year that would do.
 
 ## Other rules
-- The yearly transfers that I enter are `max_transfer` and `--cases`. Every tier is topped up, so the
-  draw sets each transfer.
+- The yearly transfers that I enter are `max_transfer`, `--cases` and `--orders`. Every tier is topped
+  up, so the year's bottling sets each transfer.
 - There's one round of transfers a year.
-- A draw is judged on 100 years, or all the printed years if there are more, and on the long run. The
-  age can dip later.
+- The opening year is `--start`, or else the year after the newest vintage. Today's date is never used.
+- Orders are bottled on top of the promise. A year with nothing to bottle rests: its evaporation is
+  made up, within the tiers' limits, and the target doesn't apply.
+- A count is judged on every year from the opening through the promise's hundredth, or the last
+  printed if that's later, and on the long run. The age can dip later.
+- The years in `--from` and `--orders` run from the opening year to 50 years after it. Any other is
+  refused, with a message that gives both ends.
+- An order is a whole number of cases, at least 1, and a year that's named twice has both. An empty or
+  malformed list is refused, and so is over a billion litres ordered in one year.
+- With `--orders`, a line after the "At" lines judges bottling only the orders, from the opening year
+  through the last order.
+- `--from earliest` takes the first allowed year from which my `--cases`, or else any count, can be
+  promised, and answers as if I'd typed it. If there's none, it answers for the opening year, and ends
+  the advice by saying that waiting wouldn't help.
 - `--years` is from 1 to 200. More is refused before the sheet is read, with a message that gives the
   limit and says that it's a number of years and not a year.
-- Every headline names the first bottling, whether it came from `--start` or the newest vintage.
-  Today's date is never used.
 - Names are the same if they differ only in spaces at their ends (no-break spaces too), or in capitals
   from A to Z. Spaces inside a name count, and so do accents, even in a file that isn't UTF-8, where
   they're all printed as the same mark.
@@ -34,10 +47,13 @@ None.
 - An offer runs down from the most cases to just above the first count that fails, whose reason is
   given too. If one does fail, the offer is "exactly N" or "M to N". Counts below that one may work,
   and `--cases` tells.
-- If nothing can be promised, the forecast is for bottling nothing and only making up evaporation.
-- A draw that the tiers can't supply gets its reason, and no forecast.
-- If several things rule a count out, one is named: a shortage (in the oldest tier that has one),
-  else the long run, else the first year that's too young.
+- If nothing can be promised, the forecast is for bottling only the orders and making up evaporation.
+- If any year can't be supplied, printed or not, there are no tables.
+- The yearly transfers and the long run are for the yearly count alone. The ages and the mix follow
+  each year's real bottling, and every year whose cases differ from the yearly count is listed.
+- If several things rule a count out, one is named: a shortage at the yearly count alone, else the
+  long run, else the first year that fails. Within a year, a shortage comes before the age. A shortage
+  is named in the oldest tier that has one.
 - `--start` takes the tiers to be full and as listed in that year. It adds no transfers before it.
 - In the mix, a dash means none of a vintage, and 0.00 means a trace.
 - A tier holds at most a billion litres. Volumes, percentages and the target have at most two
@@ -47,5 +63,5 @@ None.
   Other columns and empty rows are ignored, and a vintage that's named twice has both its shares.
 - Each of the five columns has to be there exactly once, and a row that isn't empty has to have a cell
   for each heading. A row that has only a note in another column isn't empty, so it's refused.
-- A vintage that's listed with 0% is ignored, so it can't move the first bottling or rule out a
+- A vintage that's listed with 0% is ignored, so it can't move the opening year or rule out a
   `--start`.
