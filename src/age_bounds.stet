@@ -7,11 +7,13 @@
 import big { Nat }
 import ./forecast { age, mixed_age, whole }
 import ./fraction { Fraction, Years }
+import ./schedule { Schedule }
 import ./solera { Litres, Solera }
 
 // Whether the wine that's bottled in this year has the target age or more.
 pub spec fn is_old_enough_in(solera: Solera, draw: Litres, target: Years, year: Int) -> Bool {
-  100 * age(solera, draw, year, solera.tiers.size - 1) >= target.units * whole(solera, year)
+  100 * age(solera, Schedule {}, draw, year, solera.tiers.size - 1)
+    >= target.units * whole(solera, year)
 }
 
 // Whether it has in each of the first `years` years.
@@ -180,7 +182,7 @@ fn a_year_later(
 proof fn bound_of_one_draw(solera: Solera, bound: Bound, year: Int, at: Int) {
   require bound.least == bound.most, at < solera.tiers.size
   decreases year
-  claim limit(solera, bound, year, at) == age(solera, bound.least, year, at)
+  claim limit(solera, bound, year, at) == age(solera, Schedule {}, bound.least, year, at)
 
   if year > 0 and at >= 0 {
     bound_of_one_draw(solera, bound, year - 1, at)
@@ -199,15 +201,15 @@ proof fn bound_holds(solera: Solera, bound: Bound, draw: Litres, year: Int, at: 
   require 0 <= bound.least <= draw <= bound.most, solera.can_supply(bound.most)
   require at < solera.tiers.size
   decreases year
-  claim bound.side.holds(limit(solera, bound, year, at), age(solera, draw, year, at))
+  claim bound.side.holds(limit(solera, bound, year, at), age(solera, Schedule {}, draw, year, at))
 
   if year > 0 and at >= 0 {
     bound_holds(solera, bound, draw, year - 1, at)
     bound_holds(solera, bound, draw, year - 1, at - 1)
     own = limit(solera, bound, year - 1, at)
     younger = limit(solera, bound, year - 1, at - 1)
-    own_age = age(solera, draw, year - 1, at)
-    younger_age = age(solera, draw, year - 1, at - 1)
+    own_age = age(solera, Schedule {}, draw, year - 1, at)
+    younger_age = age(solera, Schedule {}, draw, year - 1, at - 1)
     solera.drawing_more_replaces_more(bound.least, draw, at)
     solera.drawing_more_replaces_more(draw, bound.most, at)
 

@@ -1,7 +1,7 @@
 import ./samples { SmallTiers, small_solera, tier }
 
 test "two tiers that are half replaced each year, worked by hand" {
-  result = forecast(Solera([tier(100, 1), tier(100, 3)]), 50, 3)
+  result = forecast(Solera([tier(100, 1), tier(100, 3)]), Schedule {}, 50, 3)
   ages = result.ages.map(year => year.map(average => average.exact_text()).join(" "))
   expect ages == ["1 3", "3/2 3", "7/4 13/4"]
   bottled = result.last_blends[1]
@@ -10,8 +10,20 @@ test "two tiers that are half replaced each year, worked by hand" {
 }
 
 test "tiers that are emptied each year pass their wine along unmixed" {
-  result = forecast(Solera([tier(9, 7), tier(9, 2), tier(9, 30)]), 9, 5)
+  result = forecast(Solera([tier(9, 7), tier(9, 2), tier(9, 30)]), Schedule {}, 9, 5)
   expect result.ages.map(year => year[2].exact_text()) == ["30", "3", "9", "3", "3"]
+}
+
+test "an order, a rest and then the yearly draw, worked by hand" {
+  result =
+    forecast(Solera([tier(100, 1), tier(100, 3)]), Schedule { from: 2, ordered: [100] }, 50, 4)
+  ages = result.ages.map(year => year.map(average => average.exact_text()).join(" "))
+  expect ages == ["1 3", "1 2", "2 3", "2 7/2"]
+}
+
+test "a year that rests still makes up its evaporation" {
+  result = forecast(Solera([tier(100, 10, loss: 10)]), Schedule { from: 1 }, 50, 2)
+  expect result.last_blends[0].share(1).exact_text() == "1/10"
 }
 
 // Takes litres out of a cask, which lists the litres that it has of each age.
@@ -56,7 +68,7 @@ test "matches a cellar that pours litres" (tiers: SmallTiers, decilitres: u8) {
 
   for _ in 1..8 { work_a_year(edit casks, tiers, F64(draw)) }
 
-  for at, blend in forecast(solera, draw, 8).last_blends {
+  for at, blend in forecast(solera, Schedule {}, draw, 8).last_blends {
     for years, litres in casks[at] {
       share = blend.parts[years].to_integer().divide_to_float(blend.whole.to_integer())
         else panic("a share is finite")

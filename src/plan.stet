@@ -4,6 +4,7 @@ import ./fraction { Fraction, Years }
 import ./long_run { is_settled_age, settled_age }
 import ./options { Options }
 import ./promise { Goal, Offer, best_offer, can_promise, is_best_offer, obstacle }
+import ./schedule { Schedule }
 import ./solera { Litres, Solera, Transfer }
 
 // The age can dip after the printed years and recover later, so a promise is judged for longer.
@@ -72,7 +73,7 @@ spec fn reaches(age: Fraction, target: Years) -> Bool {
 }
 
 pub spec fn is_outlook(shown: Outlook, solera: Solera, draw: Litres, years: Int) -> Bool {
-  is_forecast(shown.future, solera, draw, years)
+  is_forecast(shown.future, solera, Schedule {}, draw, years)
     and shown.transfers.size == solera.tiers.size
     and shown.settled_ages.size == solera.tiers.size
     and every at in 0..solera.tiers.size {
@@ -90,7 +91,7 @@ fn outlook(solera: Solera, draw: Litres, years: Int) -> Outlook? {
   if solera.shortage(draw) is not none { return none }
   Outlook {
     transfers: List.filled_by(solera.tiers.size, at => solera.transfer(draw, at)),
-    future: forecast.forecast(solera, draw, years),
+    future: forecast.forecast(solera, Schedule {}, draw, years),
     settled_ages: List.filled_by(solera.tiers.size, at => settled_age(solera, draw, at)),
   }
 }

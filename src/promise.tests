@@ -1,5 +1,6 @@
 import ./forecast { forecast }
 import ./samples { SmallTiers, small_solera, tier }
+import ./schedule { Schedule }
 
 fn goal(age: Years, years: Int = 100) -> Goal { Goal { age, years, case_size: 9 } }
 
@@ -46,7 +47,7 @@ test "matches a forecast of every count" (tiers: SmallTiers, quarters: QuarterYe
   for cases in 1..=60 {
     draw = Litres(cases)
     if solera.shortage(draw) is not none { continue }
-    var bottled = forecast(solera, draw, 6).ages.map(year => year[solera.oldest()])
+    var bottled = forecast(solera, Schedule {}, draw, 6).ages.map(year => year[solera.oldest()])
     bottled.push(settled_age(solera, draw, solera.oldest()) else panic("wine is drawn"))
     if bottled.all(average => average.is_at_least(age)) {
       fewest = if best is some(run) and run.most == cases - 1 { run.fewest } else { cases }

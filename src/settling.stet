@@ -7,13 +7,14 @@ import big { Nat }
 import ./blend { parts_under, years_under }
 import ./forecast { age, whole }
 import ./long_run { denominator, numerator }
+import ./schedule { Schedule }
 import ./solera { Litres, Solera }
 
 // A tier's age less its settled age, times both of their denominators.
 pub spec fn gap(solera: Solera, draw: Litres, year: Int, at: Int) -> Int {
   require at < solera.tiers.size
 
-  age(solera, draw, year, at) * denominator(solera, draw, at)
+  age(solera, Schedule {}, draw, year, at) * denominator(solera, draw, at)
     - numerator(solera, draw, at) * whole(solera, year)
 }
 

@@ -18,7 +18,7 @@ pub data Tier {
   volume: Litres,
   loss: Litres,           // to evaporation, each year
   max_transfer: Litres?,  // the most that it may receive in a year
-  wine: Blend,            // just before the first bottling
+  wine: Blend,            // in the opening year, before any bottling
 } where 0 <= loss < volume <= max_volume
 
 // The name to print, with U+FFFD for any bytes that weren't UTF-8.

@@ -1,0 +1,30 @@
+// What's bottled in each year. Year 0 is the opening year.
+import ./solera { Litres, Solera }
+
+// Every year from `from` on has the yearly draw, and orders come on top of that. A year with
+// neither rests.
+pub data Schedule {
+  from: Size = 0,
+  ordered: List<Litres> = [],  // by year, through the last order
+} where every litres in ordered { litres >= 0 }
+
+// All that's due to be bottled in a year.
+pub spec fn Schedule.due(self, yearly: Litres, year: Int) -> Litres {
+  (if year >= @from { yearly } else { 0 })
+    + (if 0 <= year < @ordered.size { @ordered[year] } else { 0 })
+}
+
+pub fn Schedule.draw_in(self, yearly: Litres, year: Int) -> Litres {
+  claim result == @due(yearly, year)
+
+  ordered = @ordered.get(year) else 0
+  if year < @from { ordered } else { ordered + yearly }
+}
+
+// From this year on, just the yearly draw is bottled.
+pub fn Schedule.steady_from(self) -> Size { max(@from, @ordered.size) }
+
+// The tiers can supply all that's due in each of the first `years` years.
+pub spec fn Schedule.is_supplied(self, solera: Solera, yearly: Litres, years: Int) -> Bool {
+  every year in 0..years { solera.can_supply(@due(yearly, year)) }
+}
