@@ -2,7 +2,7 @@
 import printf
 import ./promise { Goal, Obstacle, Offer, obstacle }
 import ./sheet { Sheet }
-import ./solera { Litres }
+import ./solera { Litres, Shortage }
 
 // The offer, why the counts on either side of it fail, and a verdict on the count that was asked
 // for.
@@ -44,11 +44,17 @@ fn verdict(sheet: Sheet, goal: Goal, cases: Int) -> Text {
 
 fn describe(found: Obstacle, sheet: Sheet) -> Text {
   match found {
-    :shortage(:runs_dry(at)) => "{tier_name(sheet, at)} would have to give more than it holds"
-    :shortage(:over_max_transfer(at)) =>
-      "{tier_name(sheet, at)} would need more than its max_transfer"
+    :shortage(shortage) => describe_shortage(shortage, sheet)
     :settles_too_young => "the wine would be too young in the long run"
+    :short_in(short) => "{describe_shortage(short.shortage, sheet)} in {sheet.start + short.year}"
     :too_young_in(year) => "the wine bottled in {sheet.start + year} would be too young"
+  }
+}
+
+fn describe_shortage(shortage: Shortage, sheet: Sheet) -> Text {
+  match shortage {
+    :runs_dry(at) => "{tier_name(sheet, at)} would have to give more than it holds"
+    :over_max_transfer(at) => "{tier_name(sheet, at)} would need more than its max_transfer"
   }
 }
 

@@ -10,47 +10,65 @@ import ./fraction { Fraction, Years }
 import ./schedule { Schedule }
 import ./solera { Litres, Solera }
 
-// Whether the wine that's bottled in this year has the target age or more.
-pub spec fn is_old_enough_in(solera: Solera, draw: Litres, target: Years, year: Int) -> Bool {
-  100 * age(solera, Schedule {}, draw, year, solera.tiers.size - 1)
-    >= target.units * whole(solera, year)
+// Whether the wine that's bottled in this year has the target age or more. A year that rests has
+// none to judge.
+pub spec fn is_old_enough_in(
+  solera: Solera,
+  schedule: Schedule,
+  draw: Litres,
+  target: Years,
+  year: Int,
+) -> Bool {
+  schedule.due(draw, year) == 0
+    or 100 * age(solera, schedule, draw, year, solera.tiers.size - 1)
+      >= target.units * whole(solera, year)
 }
 
 // Whether it has in each of the first `years` years.
-pub spec fn stays_old_enough(solera: Solera, draw: Litres, target: Years, years: Int) -> Bool {
-  every year in 0..years { is_old_enough_in(solera, draw, target, year) }
+pub spec fn stays_old_enough(
+  solera: Solera,
+  schedule: Schedule,
+  draw: Litres,
+  target: Years,
+  years: Int,
+) -> Bool {
+  every year in 0..years { is_old_enough_in(solera, schedule, draw, target, year) }
 }
 
 // Finds a year in which every draw from `least` to `most` bottles wine that's too young. For a
 // single draw, it finds the first such year whenever there is one.
 pub fn too_young_year(
   solera: Solera,
+  schedule: Schedule,
   least: Litres,
   most: Litres,
   target: Years,
   years: Int,
 ) -> Int? {
-  require target >= 0, least <= most
-  proved require solera.can_supply(least) and solera.can_supply(most)
+  require target >= 0, 0 < least <= most or least == most
+  proved require schedule.is_supplied(solera, least, years)
+  proved require schedule.is_supplied(solera, most, years)
   claim if result is some(year) {
     0 <= year < years and every draw: Litres {
-      if least <= draw <= most { not is_old_enough_in(solera, draw, target, year) }
+      if least <= draw <= most { not is_old_enough_in(solera, schedule, draw, target, year) }
     }
   }
 
-  claim if least == most { stays_old_enough(solera, least, target, result else years) }
+  claim if least == most {
+    stays_old_enough(solera, schedule, least, target, result else years)
+  }
 
-  ceiling = Bound { side: :ceiling, least, most }
+  ceiling = Bound { side: :ceiling, schedule, least, most }
   found = first_year_below(solera, ceiling, target, years)
   prove every year in 0..(found else years) {
-    if least == most { is_old_enough_in(solera, least, target, year) }
+    if least == most { is_old_enough_in(solera, schedule, least, target, year) }
   } by {
     bound_of_one_draw(solera, ceiling, year, solera.oldest())
   }
 
   year = try found
   prove every draw: Litres {
-    if least <= draw <= most { not is_old_enough_in(solera, draw, target, year) }
+    if least <= draw <= most { not is_old_enough_in(solera, schedule, draw, target, year) }
   } by {
     bound_holds(solera, ceiling, draw, year, solera.oldest())
   }
@@ -62,22 +80,26 @@ pub fn too_young_year(
 // years. For a single draw, it's true whenever that's so.
 pub fn is_surely_old_enough(
   solera: Solera,
+  schedule: Schedule,
   least: Litres,
   most: Litres,
   target: Years,
   years: Int,
 ) -> Bool {
-  require target >= 0, least <= most
-  proved require solera.can_supply(least) and solera.can_supply(most)
+  require target >= 0, 0 < least <= most or least == most
+  proved require schedule.is_supplied(solera, least, years)
+  proved require schedule.is_supplied(solera, most, years)
   claim every draw: Litres {
-    if result and least <= draw <= most { stays_old_enough(solera, draw, target, years) }
+    if result and least <= draw <= most { stays_old_enough(solera, schedule, draw, target, years) }
   }
 
-  claim if least == most { result == stays_old_enough(solera, least, target, years) }
+  claim if least == most {
+    result == stays_old_enough(solera, schedule, least, target, years)
+  }
 
-  floor = Bound { side: :floor, least, most }
+  floor = Bound { side: :floor, schedule, least, most }
   if first_year_below(solera, floor, target, years) is some(year) {
-    prove if least == most { not is_old_enough_in(solera, least, target, year) } by {
+    prove if least == most { not is_old_enough_in(solera, schedule, least, target, year) } by {
       bound_of_one_draw(solera, floor, year, solera.oldest())
     }
 
@@ -85,9 +107,9 @@ pub fn is_surely_old_enough(
   }
 
   prove every draw: Litres {
-    if least <= draw <= most { stays_old_enough(solera, draw, target, years) }
+    if least <= draw <= most { stays_old_enough(solera, schedule, draw, target, years) }
   } by {
-    prove every year in 0..years { is_old_enough_in(solera, draw, target, year) } by {
+    prove every year in 0..years { is_old_enough_in(solera, schedule, draw, target, year) } by {
       bound_holds(solera, floor, draw, year, solera.oldest())
     }
   }
@@ -97,12 +119,17 @@ pub fn is_surely_old_enough(
 
 type Side = floor | ceiling
 
-// A limit on the ages, for all the draws from `least` to `most`.
-data Bound { side: Side, least: Litres, most: Litres }
+// A limit on the ages, for all the yearly draws from `least` to `most`. The same years have to
+// rest for all of them.
+data Bound { side: Side, schedule: Schedule, least: Litres, most: Litres }
 
 // The end of the range that takes a tier's age furthest toward this bound.
 fn Bound.draw(self, is_source_older: Bool) -> Litres {
   if is_source_older == (@side is :ceiling) { @most } else { @least }
+}
+
+spec fn Bound.is_supplied(self, solera: Solera, years: Int) -> Bool {
+  @schedule.is_supplied(solera, @least, years) and @schedule.is_supplied(solera, @most, years)
 }
 
 // The bound on a tier's age, times `whole`.
@@ -114,7 +141,8 @@ spec fn limit(solera: Solera, bound: Bound, year: Int, at: Int) -> Int {
   if year <= 0 { return solera.tiers[at].wine.total_age() }
   own = limit(solera, bound, year - 1, at)
   younger = limit(solera, bound, year - 1, at - 1)
-  mixed_age(solera, bound.draw(younger > own), at, own, younger) + whole(solera, year)
+  due = bound.schedule.due(bound.draw(younger > own), year - 1)
+  mixed_age(solera, due, at, own, younger) + whole(solera, year)
 }
 
 spec fn are_limits_in(limits: [Nat], solera: Solera, bound: Bound, year: Int) -> Bool {
@@ -123,13 +151,14 @@ spec fn are_limits_in(limits: [Nat], solera: Solera, bound: Bound, year: Int) ->
 }
 
 spec fn is_below_in(solera: Solera, bound: Bound, target: Years, year: Int) -> Bool {
-  100 * limit(solera, bound, year, solera.tiers.size - 1) < target.units * whole(solera, year)
+  bound.schedule.due(bound.least, year) != 0
+    and 100 * limit(solera, bound, year, solera.tiers.size - 1) < target.units * whole(solera, year)
 }
 
 // The first year in which the bound on the bottled wine is below the target.
 fn first_year_below(solera: Solera, bound: Bound, target: Years, years: Int) -> Int? {
   require target >= 0
-  proved require solera.can_supply(bound.least) and solera.can_supply(bound.most)
+  proved require bound.is_supplied(solera, years)
   claim if result is some(year) {
     0 <= year < years and is_below_in(solera, bound, target, year)
   }
@@ -143,9 +172,11 @@ fn first_year_below(solera: Solera, bound: Bound, target: Years, years: Int) -> 
     invariant are_limits_in(limits, solera, bound, year)
     invariant denominator.value() == whole(solera, year)
 
-    if not Fraction(limits[solera.oldest()], copy denominator).is_at_least(target) { return year }
+    is_resting = bound.schedule.draw_in(bound.least, year) == 0
+    bottled = Fraction(limits[solera.oldest()], copy denominator)
+    if not is_resting and not bottled.is_at_least(target) { return year }
     denominator = solera.scale.mul(denominator)
-    limits = a_year_later(limits, solera, bound, denominator, proof_only(year))
+    limits = a_year_later(limits, solera, bound, denominator, year)
   }
 
   none
@@ -157,9 +188,9 @@ fn a_year_later(
   solera: Solera,
   bound: Bound,
   one_year: Nat,
-  year: ProofOnly<Int>,
+  year: Int,
 ) -> List<Nat> {
-  proved require solera.can_supply(bound.least) and solera.can_supply(bound.most)
+  proved require bound.is_supplied(solera, year + 1)
   proved require year >= 0 and are_limits_in(limits, solera, bound, year)
   proved require one_year.value() == whole(solera, year + 1)
   claim are_limits_in(result, solera, bound, year + 1)
@@ -171,7 +202,8 @@ fn a_year_later(
 
     younger = if at == 0 { Nat.zero() } else { limits[at - 1] }
     prove younger.value() == limit(solera, bound, year, at - 1)
-    turnover = solera.turnover(bound.draw(younger.compare(own) > 0), at)
+    draw = bound.schedule.draw_in(bound.draw(younger.compare(own) > 0), year)
+    turnover = solera.turnover(draw, at)
     next = turnover.kept.mul(own).add(turnover.added.mul(younger)).add(one_year)
     later.push(next)
   }
@@ -182,7 +214,7 @@ fn a_year_later(
 proof fn bound_of_one_draw(solera: Solera, bound: Bound, year: Int, at: Int) {
   require bound.least == bound.most, at < solera.tiers.size
   decreases year
-  claim limit(solera, bound, year, at) == age(solera, Schedule {}, bound.least, year, at)
+  claim limit(solera, bound, year, at) == age(solera, bound.schedule, bound.least, year, at)
 
   if year > 0 and at >= 0 {
     bound_of_one_draw(solera, bound, year - 1, at)
@@ -201,15 +233,18 @@ proof fn bound_holds(solera: Solera, bound: Bound, draw: Litres, year: Int, at: 
   require 0 <= bound.least <= draw <= bound.most, solera.can_supply(bound.most)
   require at < solera.tiers.size
   decreases year
-  claim bound.side.holds(limit(solera, bound, year, at), age(solera, Schedule {}, draw, year, at))
+  claim bound.side.holds(
+    limit(solera, bound, year, at),
+    age(solera, bound.schedule, draw, year, at),
+  )
 
   if year > 0 and at >= 0 {
     bound_holds(solera, bound, draw, year - 1, at)
     bound_holds(solera, bound, draw, year - 1, at - 1)
     own = limit(solera, bound, year - 1, at)
     younger = limit(solera, bound, year - 1, at - 1)
-    own_age = age(solera, Schedule {}, draw, year - 1, at)
-    younger_age = age(solera, Schedule {}, draw, year - 1, at - 1)
+    own_age = age(solera, bound.schedule, draw, year - 1, at)
+    younger_age = age(solera, bound.schedule, draw, year - 1, at - 1)
     solera.drawing_more_replaces_more(bound.least, draw, at)
     solera.drawing_more_replaces_more(draw, bound.most, at)
 

@@ -2,23 +2,32 @@
 import ./age_bounds { is_old_enough_in, is_surely_old_enough, stays_old_enough, too_young_year }
 import ./fraction { Years }
 import ./long_run { drawing_less_keeps_the_target, settled_age, settles_old_enough }
+import ./schedule { Schedule, ShortYear }
 import ./solera { Litres, Shortage, Solera }
 
 pub data Goal {
   age: Years,  // the least average age to bottle
-  years: Int,  // how many bottlings have to reach it, besides the long run
+  years: Int,  // how many years are judged, from the opening year, besides the long run
   case_size: Litres,
+  schedule: Schedule = Schedule {},
 } where age >= 0 and years >= 1 and case_size > 0
 
-// The tiers can supply these cases, and they're old enough in every year and in the long run.
+// The tiers can supply these cases and the orders, and the wine is old enough in every year that
+// has a bottling, and in the long run.
 pub spec fn can_promise(solera: Solera, goal: Goal, cases: Int) -> Bool {
   draw = goal.case_size * cases
   solera.can_supply(draw)
     and settles_old_enough(solera, draw, goal.age)
-    and stays_old_enough(solera, draw, goal.age, goal.years)
+    and holds_for(solera, goal, draw, goal.years)
 }
 
-pub type Obstacle = shortage(Shortage) | settles_too_young | too_young_in(Int)
+// In each of the first `years` years, all that's due is supplied, and is old enough.
+spec fn holds_for(solera: Solera, goal: Goal, draw: Litres, years: Int) -> Bool {
+  goal.schedule.is_supplied(solera, draw, years)
+    and stays_old_enough(solera, goal.schedule, draw, goal.age, years)
+}
+
+pub type Obstacle = shortage(Shortage) | settles_too_young | short_in(ShortYear) | too_young_in(Int)
 
 // The reason is true, and none comes before it: a shortage, then the long run, then each year.
 spec fn is_first_obstacle(found: Obstacle, solera: Solera, goal: Goal, cases: Int) -> Bool {
@@ -26,11 +35,29 @@ spec fn is_first_obstacle(found: Obstacle, solera: Solera, goal: Goal, cases: In
   match found {
     :shortage(shortage) => solera.is_oldest_shortage(draw, shortage)
     :settles_too_young => solera.can_supply(draw) and not settles_old_enough(solera, draw, goal.age)
-    :too_young_in(year) => solera.can_supply(draw)
+    :short_in(_) | :too_young_in(_) => solera.can_supply(draw)
       and settles_old_enough(solera, draw, goal.age)
-      and 0 <= year < goal.years
-      and stays_old_enough(solera, draw, goal.age, year)
-      and not is_old_enough_in(solera, draw, goal.age, year)
+      and is_first_failure(found, solera, goal, draw, goal.years)
+  }
+}
+
+// It's the first of these years to fail. Within a year, a shortage comes before the age.
+spec fn is_first_failure(
+  found: Obstacle,
+  solera: Solera,
+  goal: Goal,
+  draw: Litres,
+  years: Int,
+) -> Bool {
+  match found {
+    :shortage(_) | :settles_too_young => false
+    :short_in(ShortYear { year, shortage }) => 0 <= year < years
+      and holds_for(solera, goal, draw, year)
+      and solera.is_oldest_shortage(goal.schedule.due(draw, year), shortage)
+    :too_young_in(year) => 0 <= year < years
+      and holds_for(solera, goal, draw, year)
+      and solera.can_supply(goal.schedule.due(draw, year))
+      and not is_old_enough_in(solera, goal.schedule, draw, goal.age, year)
   }
 }
 
@@ -74,6 +101,7 @@ pub fn best_offer(solera: Solera, goal: Goal) -> Offer? {
 fn last_refused_between(solera: Solera, goal: Goal, low: Int, high: Int) -> Int? {
   require 1 <= low <= high
   proved require solera.can_supply(goal.case_size * high)
+  proved require goal.schedule.is_supplied(solera, goal.case_size * high, goal.years)
   proved require settles_old_enough(solera, goal.case_size * high, goal.age)
   decreases high - low
   claim if result is some(cases) {
@@ -94,7 +122,7 @@ fn last_refused_between(solera: Solera, goal: Goal, low: Int, high: Int) -> Int?
     drawing_less_keeps_the_target(solera, goal.case_size * cases, most, goal.age)
   }
 
-  if is_surely_old_enough(solera, least, most, goal.age, goal.years) { return none }
+  if is_surely_old_enough(solera, goal.schedule, least, most, goal.age, goal.years) { return none }
   if low == high { return low }
   middle = low + (high - low) / 2
   last_refused_between(solera, goal, middle + 1, high)
@@ -163,10 +191,26 @@ fn shared_obstacle(solera: Solera, goal: Goal, low: Int, high: Int) -> Obstacle?
 
   // A draw that can't be supplied has no ages, so such a range has to be split first.
   if solera.shortage(most) is not none { return none }
-  year = try too_young_year(solera, least, most, goal.age, goal.years)
-  prove every cases in low..=high { not can_promise(solera, goal, cases) } by {
-    prove not is_old_enough_in(solera, goal.case_size * cases, goal.age, year)
+  failing_year(solera, goal, least, most, goal.years)
+}
+
+// Looks for one of these years that fails for every yearly draw from `least` to `most`.
+fn failing_year(solera: Solera, goal: Goal, least: Litres, most: Litres, years: Int) -> Obstacle? {
+  require 0 < least <= most or 0 == least == most
+  claim every draw: Litres {
+    if result is not none and least <= draw <= most { not holds_for(solera, goal, draw, years) }
   }
 
-  :too_young_in(year)
+  claim if result is none and least == most { holds_for(solera, goal, least, years) }
+  claim if result is some(found) and least == most {
+    is_first_failure(found, solera, goal, least, years)
+  }
+
+  // The ages can only be followed for as long as every draw in the range is supplied.
+  supplied = goal.schedule.first_short_year(solera, most, years)?.year else years
+  if too_young_year(solera, goal.schedule, least, most, goal.age, supplied) is some(year) {
+    return :too_young_in(year)
+  }
+
+  :short_in(try goal.schedule.first_short_year(solera, least, years))
 }

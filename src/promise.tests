@@ -1,6 +1,6 @@
 import ./forecast { forecast }
+import ./fraction { Fraction }
 import ./samples { SmallTiers, small_solera, tier }
-import ./schedule { Schedule }
 
 fn goal(age: Years, years: Int = 100) -> Goal { Goal { age, years, case_size: 9 } }
 
@@ -56,4 +56,55 @@ test "matches a forecast of every count" (tiers: SmallTiers, quarters: QuarterYe
   }
 
   expect best_offer(solera, Goal { age, years: 6, case_size: 1 }) == best
+}
+
+fn scheduled(age: Years, schedule: Schedule) -> Goal { Goal { ..goal(age), schedule } }
+
+test "names the yearly count's shortage, then the long run, then the first year that fails" {
+  solera = Solera([tier(900, 2)])
+  late = scheduled(3, Schedule { ordered: [0, 0, 900] })
+  expect obstacle(solera, late, 101) == :shortage(:runs_dry(0))
+  expect obstacle(solera, late, 34) == :settles_too_young
+  expect obstacle(solera, late, 1) == :too_young_in(0)
+  expect obstacle(solera, Goal { ..late, age: 2 }, 1)
+    == :short_in(ShortYear { year: 2, shortage: :runs_dry(0) })
+}
+
+test "within a year, a shortage comes before the age" {
+  expect obstacle(Solera([tier(900, 2)]), scheduled(3, Schedule { ordered: [900] }), 1)
+    == :short_in(ShortYear { year: 0, shortage: :runs_dry(0) })
+}
+
+type ShortWait = Int where 0 <= it <= 3
+type SmallOrder = Int where 0 <= it <= 12
+type FewOrders = List<SmallOrder> where it.size <= 5
+
+test "matches a forecast of every count, with a rest and orders" (
+  tiers: SmallTiers,
+  quarters: QuarterYears,
+  from: ShortWait,
+  orders: FewOrders,
+) {
+  solera = small_solera(tiers)
+  age = Years.units(25 * quarters)
+  schedule = Schedule { from, ordered: orders.map(litres => Litres(litres)) }
+  var best: Offer? = none
+  for cases in 1..=60 {
+    draws =
+      List.filled_by(6, year => (orders.get(year) else 0) + if year < from { 0 } else { cases })
+    if draws.any(litres => solera.shortage(Litres(litres)) is not none) { continue }
+    var bottled: List<Fraction> = [
+      settled_age(solera, Litres(cases), solera.oldest()) else panic("wine is drawn"),
+    ]
+    for year, ages in forecast(solera, schedule, Litres(cases), 6).ages {
+      if draws[year] > 0 { bottled.push(ages[solera.oldest()]) }
+    }
+
+    if bottled.all(average => average.is_at_least(age)) {
+      fewest = if best is some(run) and run.most == cases - 1 { run.fewest } else { cases }
+      best = Offer { fewest, most: cases }
+    }
+  }
+
+  expect best_offer(solera, Goal { age, years: 6, case_size: 1, schedule }) == best
 }

@@ -1,5 +1,5 @@
 // What's bottled in each year. Year 0 is the opening year.
-import ./solera { Litres, Solera }
+import ./solera { Litres, Shortage, Solera }
 
 // Every year from `from` on has the yearly draw, and orders come on top of that. A year with
 // neither rests.
@@ -27,4 +27,26 @@ pub fn Schedule.steady_from(self) -> Size { max(@from, @ordered.size) }
 // The tiers can supply all that's due in each of the first `years` years.
 pub spec fn Schedule.is_supplied(self, solera: Solera, yearly: Litres, years: Int) -> Bool {
   every year in 0..years { solera.can_supply(@due(yearly, year)) }
+}
+
+pub data ShortYear { year: Int, shortage: Shortage }
+
+// Finds the first of these years that the tiers can't supply.
+pub fn Schedule.first_short_year(self, solera: Solera, yearly: Litres, years: Int) -> ShortYear? {
+  require yearly >= 0
+  claim @is_supplied(solera, yearly, result?.year else years)
+  claim if result is some(ShortYear { year, shortage }) {
+    0 <= year < years
+      and not solera.can_supply(@due(yearly, year))
+      and solera.is_oldest_shortage(@due(yearly, year), shortage)
+  }
+
+  // The first steady year stands for all that follow it.
+  for year in 0..min(years, @steady_from() + 1) {
+    if solera.shortage(@draw_in(yearly, year)) is some(shortage) {
+      return ShortYear { year, shortage }
+    }
+  }
+
+  none
 }
