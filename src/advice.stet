@@ -16,14 +16,14 @@ pub fn recommendation(sheet: Sheet, goal: Goal, offer: Offer?, asked: Int?) -> T
   "{headline(goal, offer, sheet.start)}\n{counts.map(cases => verdict(sheet, goal, cases)).join("")}"
 }
 
-fn headline(goal: Goal, offer: Offer?, start: Int) -> Text {
+fn headline(goal: Goal, offer: Offer?, opening: Int) -> Text {
   claim result.starts_with("Promise up to") == (offer?.fewest == 1)
   claim result.starts_with("No cases") == (offer is none)
-  claim result.contains(" from {start} for ")
+  claim result.contains(" from {opening + goal.schedule.from} for ")
 
   age = goal.age.text().without_trailing_zeros()
   target = "an average age of at least {age} {if goal.age == 1 { "year" } else { "years" }}"
-  terms = " from {start} for {target}."
+  terms = " from {opening + goal.schedule.from} for {target}."
   some(Offer { fewest, most }) = offer else return "No cases can be promised{terms}"
   litres = litres_text(goal.case_size * most)
   amount = if fewest == 1 {

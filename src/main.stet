@@ -10,6 +10,7 @@ import ./options { Options, explained }
 import ./plan { Plan }
 import ./report
 import ./sheet { Sheet }
+import ./timing
 
 fn answer(cellar: Sheet, chosen: Plan, options: Options) -> Text {
   claim result.starts_with(advice.recommendation(cellar, chosen.goal, chosen.offer, options.cases))
@@ -41,20 +42,30 @@ fn main() -> u8 {
     any cli.read<Options>(_, _, _, _, _) returned given { used == given }
   }
 
-  // It can't exit without an answer, unless it stops at the options or refuses the sheet.
-  claim cli.read<Options> failed _ or read_sheet returned _ or (read_sheet failed _ and result == 2)
+  claim before timing.read(used, opening) {
+    any read_sheet(given) returned read { used == given and opening == read.start }
+  }
+
+  // It can't exit without an answer, unless it stops at the options, or refuses the sheet or the
+  // timing.
+  claim cli.read<Options> failed _
+    or timing.read returned _
+    or ((read_sheet failed _ or timing.read failed _) and result == 2)
 
   // What's printed, and the exit code, come from the plan for that sheet and those options.
   claim every read_sheet(given) returned read {
-    if result != 3 {
-      io.printed() == answer(read, plan.make(read.solera, given), given)
-        and result == if plan.make(read.solera, given).is_safe { 0 } else { 1 }
+    every timing.read(_, _) returned asked {
+      if result != 3 {
+        io.printed() == answer(read, plan.make(read.solera, given, asked), given)
+          and result == if plan.make(read.solera, given, asked).is_safe { 0 } else { 1 }
+      }
     }
   }
 
   options = cli.read<Options>("solera") catch e { return cli.report(explained(e)) }
   cellar = read_sheet(options) catch e { return report_error(2, "{e}") }
-  chosen = plan.make(cellar.solera, options)
+  schedule = timing.read(options, cellar.start) catch e { return report_error(2, "{e}") }
+  chosen = plan.make(cellar.solera, options, schedule)
   text = answer(cellar, chosen, options)
   io.with_stdout(add => add(text)) catch e {
     return report_error(3, "the output is incomplete: {e}")

@@ -593,3 +593,91 @@ test "the headline's year is the first that's forecast, and the first that's jud
     expect not missed.contains("bottled in ") or missed.contains("bottled in {year} ")
   })
 }
+
+test "the solera rests, and is topped up, until the promise begins" with scenarios {
+  with_tool(() => {
+    expect run_command("tawny --age 12 --from 2030 --years 5") == CommandResult {
+      exit_code: 0,
+      stdout: """
+        Promise up to 158 cases a year (1,422 L) from 2030 for an average age of at least 12 years.
+        At 159 cases a year, the wine bottled in 2032 would be too young.
+
+        Yearly transfers in litres, at 158 cases a year
+        Tier          Volume  Evaporates  Gives  Receives
+        2nd criadera   9,000         360  2,007     2,367
+        1st criadera   9,000         315  1,692     2,007
+        Solera         9,000         270  1,422     1,692
+
+        Litres received in the years that differ
+        Year  Cases  2nd criadera  1st criadera  Solera
+        2027      0           945           585     270
+        2028      0           945           585     270
+        2029      0           945           585     270
+
+        Average age in years at each bottling
+        Year      2nd criadera  1st criadera  Solera (bottled)
+        2027              1.00          3.60              9.75
+        2028              1.89          4.43             10.56
+        2029              2.69          5.26             11.38
+        2030              3.41          6.09             12.19
+        2031              3.51          6.50             12.05
+        Long run          3.80          8.28             13.60
+
+        Vintage mix in 2031, in percent
+        Vintage  2nd criadera  1st criadera  Solera (bottled)
+        2015                -             -             18.53
+        2018                -             -             55.58
+        2023                -         38.11             13.20
+        2024                -         25.40              8.80
+        2026            52.84         28.68              3.51
+        2027             6.20          2.84              0.25
+        2028             6.92          2.63              0.13
+        2029             7.74          2.34                 -
+        2030            26.30             -                 -
+        Total          100.00        100.00            100.00
+
+        """,
+    }
+  })
+}
+
+test "a year's rest makes a promise possible, and --start is no rest" with scenarios {
+  with_tool(() => {
+    expect advice_for("tawny --age 10 --from 2028").1.starts_with("Promise up to 186 cases ")
+    expect advice_for("tawny --age 12 --start 2030").1.starts_with("Promise up to 187 cases ")
+    expect run_command("tawny --age 8 --from 2027") == run_command("tawny --age 8")
+  })
+}
+
+test "--from runs from the opening year to 50 years after it" with scenarios {
+  with_tool(() => {
+    for year in ["2026", "2078", "30", "-1", "99999999999999999999", "soon", "''"] {
+      expect run_command("tawny --age 8 --from {year}")
+        == refusal("--from has to be a year from 2027 to 2077")
+    }
+
+    expect run_command("tawny --age 8 --start 2030 --from 2029")
+      == refusal("--from has to be a year from 2030 to 2080")
+    expect advice_for("tawny --age 8 --start 2030 --from 2080").1.contains(" from 2080 for ")
+  })
+}
+
+test "a rest doesn't differ from a yearly count of 0" with scenarios {
+  with_tool(() => {
+    run = run_command("tawny --age 40 --from 2030")
+    expect run.exit_code == 1 and run.stdout.starts_with("No cases can be promised from 2030 ")
+    expect tables_in(run.stdout) == tables_in(run_command("tawny --age 40").stdout)
+  })
+}
+
+test "judges through the promise's hundredth year, or the last printed" with scenarios {
+  (vintage, years, verdict) = each(
+    (1936, 15, "At 33 cases a year, the wine bottled in 2127 would be too young."),
+    (1935, 101, "At 34 cases a year, the wine would be too young in the long run."),
+    (1935, 102, "At 33 cases a year, the wine bottled in 2128 would be too young."),
+  )
+  with_tool(() => {
+    write_file("dip", late_dip(vintage).replace("1926", "1928"))
+    expect advice_for("dip --age 90 --from 2028 --years {years}").1.lines()[1..] == [verdict]
+  })
+}

@@ -15,13 +15,18 @@ pub type YearCount = Count
 //
 // FILE is a CSV with a row for each tier, youngest first, and the columns
 // tier,litres,evaporation_percent,max_transfer,vintages
+//
+// The forecast begins in the opening year. --start sets that year, and takes the tiers to be
+// as listed then, with no topping up before it. To wait, use --from: the solera rests until
+// that year, and its evaporation is still made up.
 pub data Options {
   file: cli.FileOrDash,
   age: TargetAge,             // the least average age of the bottled wine
   years: YearCount = 15,      // how many years to print, from 1 to 200
   cases: Count?,              // try this many cases a year, in place of the most
   case_litres: CaseSize = 9,  // the wine in one case
-  start: Year?,               // the first bottling, if not the year after the newest vintage
+  start: Year?,               // the opening year, if not the year after the newest vintage
+  from: Text?,                // the promise's first year, if not the opening year
   exact: Bool,                // print the last year's mix as exact fractions
 }
   where (cases else 1) * case_litres.units <= max_volume.units,
@@ -33,7 +38,8 @@ pub Options is cli.Cli {
   years as "--years N",
   cases as "--cases N",
   case_litres as "--case-litres LITRES",
-  start as "--start YEAR"
+  start as "--start YEAR",
+  from as "--from YEAR"
 }
 
 // cli refuses a number that's too long for an Int before it gets to YearCount's message.

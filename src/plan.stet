@@ -15,83 +15,166 @@ pub data Plan {
   offer: Offer?,
   cases: Int,         // the yearly count that's forecast
   is_safe: Bool,      // whether that count can be promised
-  outlook: Outlook?,  // none if the tiers can't supply it
+  outlook: Outlook?,  // none if the tiers can't supply some year
 }
 
 pub data Outlook {
-  transfers: List<Transfer>,  // by tier
+  transfers: List<Transfer>,  // by tier, for the yearly count alone
+  odd_years: List<OddYear>,
   future: Forecast,
   settled_ages: List<Fraction?>,  // by tier
 }
 
-pub fn make(solera: Solera, options: Options) -> Plan {
-  // Counts are judged by her own age and case, on all the printed years and on at least 100. The
-  // number is written out so that a change to `min_years_judged` is noticed.
+// A year whose total cases differ from the yearly count.
+pub data OddYear { year: Int, cases: Int, transfers: List<Transfer> }
+
+pub fn make(solera: Solera, options: Options, asked: Schedule) -> Plan {
+  // Counts are judged by her own age, case and schedule, on all the printed years and through the
+  // promise's hundredth. The number is written out so that a change to `min_years_judged` is
+  // noticed.
   claim result.goal.age == options.age and result.goal.case_size == options.case_litres
-  claim result.goal.years == max(options.years, 100)
+  claim result.goal.schedule == asked
+  claim result.goal.years == max(options.years, result.goal.schedule.from + 100)
   claim is_best_offer(result.offer, solera, result.goal)
 
   // The tables are for her own count, or else for the most that's recommended.
   spec draw = options.case_litres * result.cases
   claim result.cases == (options.cases else result.offer?.most else 0)
   claim result.is_safe == (result.cases > 0 and can_promise(solera, result.goal, result.cases))
-  claim (result.outlook is not none) == solera.can_supply(draw)
-  claim if result.outlook is some(shown) { is_outlook(shown, solera, draw, options.years) }
+  claim (result.outlook is not none) == result.goal.schedule.is_always_supplied(solera, draw)
+  claim if result.outlook is some(shown) {
+    is_outlook(shown, solera, result.goal, draw, options.years)
+  }
 
   // The harm: tables that show her a draw which was recommended, and yet misses her target.
   claim if options.cases is none and result.offer is not none { result.is_safe }
   claim if result.is_safe {
-    result.outlook is some(shown) and shown.keeps_to(solera, options.age)
+    result.outlook is some(shown)
+      and shown.keeps_to(solera, result.goal.schedule, draw, options.age)
   }
 
-  years_judged = max(options.years, min_years_judged)
-  goal = Goal { age: options.age, years: years_judged, case_size: options.case_litres }
+  years_judged = max(options.years, asked.from + min_years_judged)
+  goal = Goal {
+    age: options.age,
+    years: years_judged,
+    case_size: options.case_litres,
+    schedule: asked,
+  }
+
   offer = best_offer(solera, goal)
 
-  // If nothing can be promised, the forecast shows how the wine ages while none is bottled.
+  // If nothing can be promised, the forecast shows how the wine ages with no yearly draw.
   cases = options.cases else offer?.most else 0
   Plan {
     goal,
     offer,
     cases,
     is_safe: cases > 0 and obstacle(solera, goal, cases) is none,
-    outlook: outlook(solera, goal.case_size * cases, options.years),
+    outlook: outlook(solera, goal, goal.case_size * cases, options.years),
   }
 }
 
-// No tier gives more than it has left, and the bottled wine is old enough in every row.
-pub spec fn Outlook.keeps_to(self, solera: Solera, target: Years) -> Bool {
-  @transfers.size == solera.tiers.size
-    and (every at, tier in solera.tiers { @transfers[at].given + tier.loss <= tier.volume })
-    and (every ages in @future.ages { ages.last() is some(bottled) and reaches(bottled, target) })
+// No transfer is too much for its tier, and the wine is old enough in every row that bottles any.
+pub spec fn Outlook.keeps_to(
+  self,
+  solera: Solera,
+  schedule: Schedule,
+  draw: Litres,
+  target: Years,
+) -> Bool {
+  fit_the_tiers(@transfers, solera)
+    and (every odd in @odd_years { fit_the_tiers(odd.transfers, solera) })
+    and (every year, ages in @future.ages {
+      schedule.due(draw, year) == 0 or (ages.last() is some(bottled) and reaches(bottled, target))
+    })
     and @settled_ages.last() is some(some(settled))
     and reaches(settled, target)
+}
+
+spec fn fit_the_tiers(transfers: [Transfer], solera: Solera) -> Bool {
+  transfers.size == solera.tiers.size and every at, tier in solera.tiers {
+    transfers[at].given + tier.loss <= tier.volume
+      and if tier.max_transfer is some(most) { transfers[at].received <= most } else { true }
+  }
 }
 
 spec fn reaches(age: Fraction, target: Years) -> Bool {
   100 * age.numerator.value() >= target.units * age.denominator.value()
 }
 
-pub spec fn is_outlook(shown: Outlook, solera: Solera, draw: Litres, years: Int) -> Bool {
-  is_forecast(shown.future, solera, Schedule {}, draw, years)
-    and shown.transfers.size == solera.tiers.size
+pub spec fn is_outlook(
+  shown: Outlook,
+  solera: Solera,
+  goal: Goal,
+  draw: Litres,
+  years: Int,
+) -> Bool {
+  is_forecast(shown.future, solera, goal.schedule, draw, years)
+    and are_transfers(shown.transfers, solera, draw)
+    and are_odd_years(shown.odd_years, solera, goal, draw)
     and shown.settled_ages.size == solera.tiers.size
     and every at in 0..solera.tiers.size {
-      shown.transfers[at].given == solera.gives(draw, at)
-        and shown.transfers[at].received == solera.receives(draw, at)
-        and is_settled_age(shown.settled_ages[at], solera, draw, at)
+      is_settled_age(shown.settled_ages[at], solera, draw, at)
     }
 }
 
-fn outlook(solera: Solera, draw: Litres, years: Int) -> Outlook? {
-  require draw >= 0, years >= 1
-  claim (result is not none) == solera.can_supply(draw)
-  claim if result is some(shown) { is_outlook(shown, solera, draw, years) }
+spec fn are_transfers(listed: [Transfer], solera: Solera, draw: Litres) -> Bool {
+  listed.size == solera.tiers.size and every at in 0..solera.tiers.size {
+    listed[at].given == solera.gives(draw, at) and listed[at].received == solera.receives(draw, at)
+  }
+}
 
-  if solera.shortage(draw) is not none { return none }
+// They're all the years that differ and no others, each with its own cases and transfers.
+spec fn are_odd_years(listed: [OddYear], solera: Solera, goal: Goal, draw: Litres) -> Bool {
+  (every odd in listed { is_odd_year(odd, solera, goal, draw) }) and every year: Size {
+    if goal.schedule.due(draw, year) != draw {
+      any odd in listed { odd.year == year }
+    }
+  }
+}
+
+spec fn is_odd_year(odd: OddYear, solera: Solera, goal: Goal, draw: Litres) -> Bool {
+  due = goal.schedule.due(draw, odd.year)
+  odd.year >= 0
+    and due != draw
+    and odd.cases == due.units / goal.case_size.units
+    and are_transfers(odd.transfers, solera, due)
+}
+
+// `years` are the printed ones. Returns none if any year can't be supplied, printed or not.
+fn outlook(solera: Solera, goal: Goal, draw: Litres, years: Int) -> Outlook? {
+  require draw >= 0, years >= 1
+  claim (result is not none) == goal.schedule.is_always_supplied(solera, draw)
+  claim if result is some(shown) { is_outlook(shown, solera, goal, draw, years) }
+
+  schedule = goal.schedule
+  if schedule.first_short_year(solera, draw, schedule.steady_from() + 1) is not none { return none }
   Outlook {
-    transfers: List.filled_by(solera.tiers.size, at => solera.transfer(draw, at)),
-    future: forecast.forecast(solera, Schedule {}, draw, years),
+    transfers: transfers_for(solera, draw),
+    odd_years: odd_years(solera, goal, draw),
+    future: forecast.forecast(solera, schedule, draw, years),
     settled_ages: List.filled_by(solera.tiers.size, at => settled_age(solera, draw, at)),
   }
+}
+
+fn transfers_for(solera: Solera, draw: Litres) -> List<Transfer> {
+  proved require solera.can_supply(draw)
+  claim are_transfers(result, solera, draw)
+
+  List.filled_by(solera.tiers.size, at => solera.transfer(draw, at))
+}
+
+fn odd_years(solera: Solera, goal: Goal, draw: Litres) -> List<OddYear> {
+  proved require goal.schedule.is_always_supplied(solera, draw)
+  claim are_odd_years(result, solera, goal, draw)
+
+  var listed = List<OddYear>()
+  for year in 0..goal.schedule.steady_from() {
+    due = goal.schedule.draw_in(draw, year)
+    if due == draw { continue }
+    cases = due.units / goal.case_size.units
+    listed.push(OddYear { year, cases, transfers: transfers_for(solera, due) })
+  }
+
+  listed
 }

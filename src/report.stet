@@ -2,13 +2,13 @@
 import unicode { Align }
 import ./advice { litres_text, yearly }
 import ./blend { Blend }
-import ./plan { Outlook, Plan }
+import ./plan { OddYear, Outlook, Plan }
 import ./sheet { Sheet }
 import ./solera { Solera, Transfer }
 
 const never_settles = "keeps aging"
 
-// Returns no tables if the tiers can't supply the draw.
+// Returns no tables if the tiers can't supply some year.
 pub fn tables(sheet: Sheet, chosen: Plan, is_exact: Bool) -> List<Text> {
   outlook = chosen.outlook else return []
   last_year = sheet.start + outlook.future.ages.size - 1
@@ -18,11 +18,18 @@ pub fn tables(sheet: Sheet, chosen: Plan, is_exact: Bool) -> List<Text> {
     "Vintage mix in {last_year}, in percent\n{mix_table(sheet.solera, outlook.future.last_blends, last_year)}"
   }
 
-  [
+  var sections: List<Text> = [
     "Yearly transfers in litres, at {yearly(chosen.cases)}\n{transfer_table(sheet.solera, outlook.transfers)}",
-    "Average age in years at each bottling\n{age_table(sheet, outlook)}",
-    mix,
   ]
+  if not outlook.odd_years.is_empty() {
+    sections.push(
+      "Litres received in the years that differ\n{odd_year_table(sheet, outlook.odd_years)}"
+    )
+  }
+
+  sections.push("Average age in years at each bottling\n{age_table(sheet, outlook)}")
+  sections.push(mix)
+  sections
 }
 
 fn transfer_table(solera: Solera, transfers: [Transfer]) -> Text {
@@ -31,6 +38,17 @@ fn transfer_table(solera: Solera, transfers: [Transfer]) -> Text {
     transfer = transfers[at]
     amounts = [tier.volume, tier.loss, transfer.given, transfer.received]
     rows.push(row(tier.label(), amounts.map(litres_text)))
+  }
+
+  lay_out(rows)
+}
+
+fn odd_year_table(sheet: Sheet, odd_years: [OddYear]) -> Text {
+  names = sheet.solera.tiers.map(tier => tier.label())
+  var rows: List<List<Text>> = [row("Year", row("Cases", names))]
+  for odd in odd_years {
+    received = odd.transfers.map(transfer => litres_text(transfer.received))
+    rows.push(row("{sheet.start + odd.year}", row(odd.cases.with_commas(), received)))
   }
 
   lay_out(rows)

@@ -29,6 +29,12 @@ pub spec fn Schedule.is_supplied(self, solera: Solera, yearly: Litres, years: In
   every year in 0..years { solera.can_supply(@due(yearly, year)) }
 }
 
+pub spec fn Schedule.is_always_supplied(self, solera: Solera, yearly: Litres) -> Bool {
+  every year: Int {
+    if year >= 0 { solera.can_supply(@due(yearly, year)) }
+  }
+}
+
 pub data ShortYear { year: Int, shortage: Shortage }
 
 // Finds the first of these years that the tiers can't supply.
