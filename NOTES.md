@@ -30,6 +30,7 @@ None.
   refused, with a message that gives both ends.
 - An order is a whole number of cases, at least 1, and a year that's named twice has both. An empty or
   malformed list is refused, and so is over a billion litres ordered in one year.
+- Spaces separate the orders. If `--orders` is given more than once, every list counts.
 - With `--orders`, a line after the "At" lines judges bottling only the orders, from the opening year
   through the last order.
 - `--from earliest` takes the first allowed year from which my `--cases`, or else any count, can be

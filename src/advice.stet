@@ -1,11 +1,11 @@
 // Says what can be promised, and what stands in the way of more.
 import printf
-import ./promise { Goal, Obstacle, Offer, obstacle }
+import ./promise { Goal, Obstacle, Offer, obstacle, obstacle_to_orders }
 import ./sheet { Sheet }
 import ./solera { Litres, Shortage }
 
-// The offer, why the counts on either side of it fail, and a verdict on the count that was asked
-// for.
+// The offer, why the counts on either side of it fail, and verdicts on the count that was asked
+// for and on any orders.
 pub fn recommendation(sheet: Sheet, goal: Goal, offer: Offer?, asked: Int?) -> Text {
   claim result.starts_with(headline(goal, offer, sheet.start))
 
@@ -13,7 +13,14 @@ pub fn recommendation(sheet: Sheet, goal: Goal, offer: Offer?, asked: Int?) -> T
   if offer is some(range) and range.fewest > 1 { counts.push(range.fewest - 1) }
   if asked is some(cases) { counts.push_unique(cases) }
 
-  "{headline(goal, offer, sheet.start)}\n{counts.map(cases => verdict(sheet, goal, cases)).join("")}"
+  var lines = counts.map(
+    cases => "At {yearly(cases)}, {verdict(obstacle(sheet.solera, goal, cases), sheet)}.\n"
+  )
+  if not goal.schedule.ordered.is_empty() {
+    lines.push("With the orders alone, {verdict(obstacle_to_orders(sheet.solera, goal), sheet)}.\n")
+  }
+
+  "{headline(goal, offer, sheet.start)}\n{lines.join("")}"
 }
 
 fn headline(goal: Goal, offer: Offer?, opening: Int) -> Text {
@@ -37,12 +44,8 @@ fn headline(goal: Goal, offer: Offer?, opening: Int) -> Text {
   "Promise {amount}{terms}"
 }
 
-fn verdict(sheet: Sheet, goal: Goal, cases: Int) -> Text {
-  found = obstacle(sheet.solera, goal, cases) else return "At {yearly(cases)}, the target is met.\n"
-  "At {yearly(cases)}, {describe(found, sheet)}.\n"
-}
-
-fn describe(found: Obstacle, sheet: Sheet) -> Text {
+fn verdict(reason: Obstacle?, sheet: Sheet) -> Text {
+  found = reason else return "the target is met"
   match found {
     :shortage(shortage) => describe_shortage(shortage, sheet)
     :settles_too_young => "the wine would be too young in the long run"

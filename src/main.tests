@@ -681,3 +681,142 @@ test "judges through the promise's hundredth year, or the last printed" with sce
     expect advice_for("dip --age 90 --from 2028 --years {years}").1.lines()[1..] == [verdict]
   })
 }
+
+test "orders come in any order and add up, and a year that isn't printed is listed" with scenarios {
+  with_tool(() => {
+    expect run_command(
+      "tawny --age 8 --from 2029 --orders '2028:200 2027:150 2032:60 2028:100' --years 3"
+    )
+      == CommandResult {
+        exit_code: 0,
+        stdout: """
+          Promise up to 272 cases a year (2,448 L) from 2029 for an average age of at least 8 years.
+          At 273 cases a year, the wine bottled in 2033 would be too young.
+          With the orders alone, the target is met.
+
+          Yearly transfers in litres, at 272 cases a year
+          Tier          Volume  Evaporates  Gives  Receives
+          2nd criadera   9,000         360  3,033     3,393
+          1st criadera   9,000         315  2,718     3,033
+          Solera         9,000         270  2,448     2,718
+
+          Litres received in the years that differ
+          Year  Cases  2nd criadera  1st criadera  Solera
+          2027    150         2,295         1,935   1,620
+          2028    300         3,645         3,285   2,970
+          2032    332         3,933         3,573   3,258
+
+          Average age in years at each bottling
+          Year      2nd criadera  1st criadera  Solera (bottled)
+          2027              1.00          3.60              9.75
+          2028              1.74          4.04              9.64
+          2029              2.03          4.20              8.79
+          Long run          2.65          5.61              8.93
+
+          Vintage mix in 2029, in percent
+          Vintage  2nd criadera  1st criadera  Solera (bottled)
+          2015                -             -             13.73
+          2018                -             -             41.21
+          2023                -         29.91             22.78
+          2024                -         19.94             15.18
+          2026            44.33         40.84              7.10
+          2027            15.17          9.31                 -
+          2028            40.50             -                 -
+          Total          100.00        100.00            100.00
+
+          """,
+      }
+  })
+}
+
+test "there are no tables if a year that isn't printed can't be supplied" with scenarios {
+  with_tool(() => {
+    expect run_command("tawny --age 8 --orders 2029:300 --cases 96 --years 1") == CommandResult {
+      exit_code: 1,
+      stdout: """
+        Promise up to 95 cases a year (855 L) from 2027 for an average age of at least 8 years.
+        At 96 cases a year, 2nd criadera would need more than its max_transfer in 2029.
+        With the orders alone, the target is met.
+
+        """,
+    }
+  })
+}
+
+test "the orders alone are judged from the opening year through the last one" with scenarios {
+  (options, exit_code, verdict) = each(
+    (
+      "tawny --age 10 --from 2030 --orders 2027:1",
+      1,
+      "the wine bottled in 2027 would be too young",
+    ),
+    ("tawny --age 10 --from 2030 --orders 2028:1", 0, "the target is met"),
+    ("tawny --age 10 --orders 2028:1", 1, "the target is met"),
+    ("tawny --age 10 --orders 2027:971", 1, "Solera would have to give more than it holds in 2027"),
+    (
+      "tawny --age 1 --orders 2077:396",
+      1,
+      "2nd criadera would need more than its max_transfer in 2077",
+    ),
+    ("leaky --age 1 --orders 2030:1", 1, "Keg would have to give more than it holds in 2027"),
+  )
+  with_tool(() => {
+    write_file("leaky", "{header}Keg,10,0,,2026\nVat,900,2,,2020")
+    (code, text) = advice_for(options)
+    expect code == exit_code and text.lines()[2..] == ["With the orders alone, {verdict}."]
+  })
+}
+
+test "a year whose order equals the yearly count doesn't differ" with scenarios {
+  with_tool(() => {
+    expect tables_in(run_command("tawny --age 8 --cases 90 --from 2028 --orders 2027:90").stdout)
+      == tables_in(run_command("tawny --age 8 --cases 90").stdout)
+  })
+}
+
+test "a second --orders adds to the first" with scenarios {
+  with_tool(() => {
+    run = run_command("tawny --age 8 --orders 2029:100 --orders 2029:200")
+    expect run.exit_code == 0 and run == run_command("tawny --age 8 --orders 2029:300")
+  })
+}
+
+test "refuses an order outside the allowed years" with scenarios {
+  with_tool(() => {
+    for word in ["2026:10", "2078:10", "27:10", "99999999999999999999:10", ":10"] {
+      expect run_command("tawny --age 8 --orders '2029:10 {word}'")
+        == refusal("--orders: \"{word}\" has to be for a year from 2027 to 2077")
+    }
+  })
+}
+
+test "refuses an empty or malformed list of orders" with scenarios {
+  form = "a year and a whole number of cases, at least 1, such as 2027:150"
+  with_tool(() => {
+    for list in ["''", "'  '", "2027:1 --orders ''"] {
+      expect run_command("tawny --age 8 --orders {list}")
+        == refusal("--orders is empty, but needs {form}")
+    }
+
+    for word in ["2027", "2027:", "2027:0", "2027:-5", "2027:1.5", "2027:1:2", "2027:1,2028:1"] {
+      expect run_command("tawny --age 8 --orders '2027:9 {word}'")
+        == refusal("--orders: \"{word}\" has to be {form}")
+    }
+  })
+}
+
+test "a year's orders can reach a billion litres, and not pass it" with scenarios {
+  command = "tawny --age 8 --case-litres 10 --orders"
+  with_tool(() => {
+    expect run_command("{command} '2028:99999999 2029:100000000 2028:1'").exit_code == 1
+    for list in [
+      "2028:100000001",
+      "2028:100000000 2028:1",
+      "2028:1 2028:{Int.max_value()}",
+      "2028:99999999999999999999",
+    ] {
+      expect run_command("{command} '{list}'")
+        == refusal("--orders: over a billion litres are ordered in 2028")
+    }
+  })
+}

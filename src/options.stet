@@ -19,6 +19,9 @@ pub type YearCount = Count
 // The forecast begins in the opening year. --start sets that year, and takes the tiers to be
 // as listed then, with no topping up before it. To wait, use --from: the solera rests until
 // that year, and its evaporation is still made up.
+//
+// --orders are bottled on top of the promise, and have to meet the age too. Years in --from
+// and --orders run from the opening year to 50 years after it.
 pub data Options {
   file: cli.FileOrDash,
   age: TargetAge,             // the least average age of the bottled wine
@@ -27,6 +30,7 @@ pub data Options {
   case_litres: CaseSize = 9,  // the wine in one case
   start: Year?,               // the opening year, if not the year after the newest vintage
   from: Text?,                // the promise's first year, if not the opening year
+  orders: List<Text>,         // signed cases by year, such as "2027:150 2029:300"
   exact: Bool,                // print the last year's mix as exact fractions
 }
   where (cases else 1) * case_litres.units <= max_volume.units,
@@ -39,7 +43,8 @@ pub Options is cli.Cli {
   cases as "--cases N",
   case_litres as "--case-litres LITRES",
   start as "--start YEAR",
-  from as "--from YEAR"
+  from as "--from YEAR",
+  orders as "--orders LIST"
 }
 
 // cli refuses a number that's too long for an Int before it gets to YearCount's message.

@@ -70,6 +70,15 @@ pub fn obstacle(solera: Solera, goal: Goal, cases: Int) -> Obstacle? {
   shared_obstacle(solera, goal, cases, cases)
 }
 
+// Says why bottling only the orders would fail, in the years through the last one.
+pub fn obstacle_to_orders(solera: Solera, goal: Goal) -> Obstacle? {
+  spec years = goal.schedule.ordered.size
+  claim (result is none) == holds_for(solera, goal, 0, years)
+  claim if result is some(found) { is_first_failure(found, solera, goal, 0, years) }
+
+  failing_year(solera, goal, 0, 0, goal.schedule.ordered.size)
+}
+
 // The counts of cases to recommend. `fewest` is nearly always 1, but a small draw can fail where a
 // larger one doesn't: old wine in an early tier may evaporate before that draw has moved it along.
 pub data Offer { fewest: Int, most: Int } where 1 <= fewest <= most
