@@ -1,14 +1,17 @@
 // Says what can be promised, and what stands in the way of more.
 import printf
+import ./plan { Plan }
 import ./promise { Goal, Obstacle, Offer, obstacle, obstacle_to_orders }
 import ./sheet { Sheet }
 import ./solera { Litres, Shortage }
+import ./timing { max_wait }
 
 // The offer, why the counts on either side of it fail, and verdicts on the count that was asked
 // for and on any orders.
-pub fn recommendation(sheet: Sheet, goal: Goal, offer: Offer?, asked: Int?) -> Text {
-  claim result.starts_with(headline(goal, offer, sheet.start))
+pub fn recommendation(sheet: Sheet, chosen: Plan, asked: Int?) -> Text {
+  claim result.starts_with(headline(chosen.goal, chosen.offer, sheet.start))
 
+  Plan { goal, offer, .. } = chosen
   var counts: List<Int> = [(offer?.most else 0) + 1]
   if offer is some(range) and range.fewest > 1 { counts.push(range.fewest - 1) }
   if asked is some(cases) { counts.push_unique(cases) }
@@ -18,6 +21,10 @@ pub fn recommendation(sheet: Sheet, goal: Goal, offer: Offer?, asked: Int?) -> T
   )
   if not goal.schedule.ordered.is_empty() {
     lines.push("With the orders alone, {verdict(obstacle_to_orders(sheet.solera, goal), sheet)}.\n")
+  }
+
+  if chosen.is_waiting_useless {
+    lines.push("Waiting until any year up to {sheet.start + max_wait} would not help.\n")
   }
 
   "{headline(goal, offer, sheet.start)}\n{lines.join("")}"

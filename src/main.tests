@@ -653,11 +653,11 @@ test "--from runs from the opening year to 50 years after it" with scenarios {
   with_tool(() => {
     for year in ["2026", "2078", "30", "-1", "99999999999999999999", "soon", "''"] {
       expect run_command("tawny --age 8 --from {year}")
-        == refusal("--from has to be a year from 2027 to 2077")
+        == refusal("--from has to be a year from 2027 to 2077, or earliest")
     }
 
     expect run_command("tawny --age 8 --start 2030 --from 2029")
-      == refusal("--from has to be a year from 2030 to 2080")
+      == refusal("--from has to be a year from 2030 to 2080, or earliest")
     expect advice_for("tawny --age 8 --start 2030 --from 2080").1.contains(" from 2080 for ")
   })
 }
@@ -817,6 +817,205 @@ test "a year's orders can reach a billion litres, and not pass it" with scenario
     ] {
       expect run_command("{command} '{list}'")
         == refusal("--orders: over a billion litres are ordered in 2028")
+    }
+  })
+}
+
+test "finds the earliest year for her own count" with scenarios {
+  with_tool(() => {
+    expect run_command("tawny --age 10 --from earliest --cases 220 --years 4") == CommandResult {
+      exit_code: 0,
+      stdout: """
+        Promise up to 229 cases a year (2,061 L) from 2029 for an average age of at least 10 years.
+        At 230 cases a year, the wine bottled in 2035 would be too young.
+        At 220 cases a year, the target is met.
+
+        Yearly transfers in litres, at 220 cases a year
+        Tier          Volume  Evaporates  Gives  Receives
+        2nd criadera   9,000         360  2,565     2,925
+        1st criadera   9,000         315  2,250     2,565
+        Solera         9,000         270  1,980     2,250
+
+        Litres received in the years that differ
+        Year  Cases  2nd criadera  1st criadera  Solera
+        2027      0           945           585     270
+        2028      0           945           585     270
+
+        Average age in years at each bottling
+        Year      2nd criadera  1st criadera  Solera (bottled)
+        2027              1.00          3.60              9.75
+        2028              1.89          4.43             10.56
+        2029              2.69          5.26             11.38
+        2030              2.81          5.53             10.85
+        Long run          3.07          6.58             10.58
+
+        Vintage mix in 2030, in percent
+        Vintage  2nd criadera  1st criadera  Solera (bottled)
+        2015                -             -             17.64
+        2018                -             -             52.93
+        2023                -         37.50             15.68
+        2024                -         25.01             10.46
+        2026            54.07         31.33              3.12
+        2027             6.34          3.17              0.17
+        2028             7.09          2.99                 -
+        2029            32.50             -                 -
+        Total          100.00        100.00            100.00
+
+        """,
+    }
+  })
+}
+
+test "finds the earliest year for any count, and --exact follows the real bottling" with scenarios {
+  with_tool(() => {
+    write_file("a", "{header}Criadera,900,10,,2026\nSolera,900,10,,2025\n")
+    expect run_command("a --age 3.5 --from earliest --orders 2029:10 --years 4 --exact")
+      == CommandResult {
+        exit_code: 0,
+        stdout: """
+          Promise up to 42 cases a year (378 L) from 2029 for an average age of at least 3.5 years.
+          At 43 cases a year, the wine would be too young in the long run.
+          With the orders alone, the target is met.
+
+          Yearly transfers in litres, at 42 cases a year
+          Tier      Volume  Evaporates  Gives  Receives
+          Criadera     900          90    468       558
+          Solera       900          90    378       468
+
+          Litres received in the years that differ
+          Year  Cases  Criadera  Solera
+          2027      0       180      90
+          2028      0       180      90
+          2029     52       648     558
+
+          Average age in years at each bottling
+          Year      Criadera  Solera (bottled)
+          2027          1.00              2.00
+          2028          1.80              2.90
+          2029          2.44              3.79
+          2030          1.68              3.95
+          Long run      1.61              3.53
+
+          Exact vintage mix in 2030
+          Criadera  2026          112/625
+          Criadera  2027          28/625
+          Criadera  2028          7/125
+          Criadera  2029          18/25
+          Criadera  average age   1052/625
+          Criadera  long-run age  50/31
+          Solera    2025          1539/5000
+          Solera    2026          2307/5000
+          Solera    2027          267/2500
+          Solera    2028          31/250
+          Solera    average age   3953/1000
+          Solera    long-run age  1425/403
+
+          """,
+      }
+  })
+}
+
+test "answers for the opening year if waiting wouldn't help" with scenarios {
+  with_tool(() => {
+    expect run_command("tawny --age 10 --orders 2027:50 --from earliest --years 2")
+      == CommandResult {
+        exit_code: 1,
+        stdout: """
+          No cases can be promised from 2027 for an average age of at least 10 years.
+          At 1 case a year, the wine bottled in 2027 would be too young.
+          With the orders alone, the wine bottled in 2027 would be too young.
+          Waiting until any year up to 2077 would not help.
+
+          Yearly transfers in litres, at 0 cases a year
+          Tier          Volume  Evaporates  Gives  Receives
+          2nd criadera   9,000         360    585       945
+          1st criadera   9,000         315    270       585
+          Solera         9,000         270      0       270
+
+          Litres received in the years that differ
+          Year  Cases  2nd criadera  1st criadera  Solera
+          2027     50         1,395         1,035     720
+
+          Average age in years at each bottling
+          Year      2nd criadera  1st criadera  Solera (bottled)
+          2027              1.00          3.60              9.75
+          2028              1.84          4.30             10.25
+          Long run          9.52         24.90             58.24
+
+          Vintage mix in 2028, in percent
+          Vintage  2nd criadera  1st criadera  Solera (bottled)
+          2015                -             -             23.00
+          2018                -             -             69.00
+          2023                -         53.10              4.80
+          2024                -         35.40              3.20
+          2026            84.50         11.50                 -
+          2027            15.50             -                 -
+          Total          100.00        100.00            100.00
+
+          """,
+      }
+  })
+}
+
+test "the earliest year can be the opening year" with scenarios {
+  with_tool(() => {
+    write_file("a", "{header}A,900,80,,1727\nB,900,0,,2026\nC,90,0,,1927\n")
+    expect run_command("a --age 22 --from earliest --cases 5 --years 1") == CommandResult {
+      exit_code: 0,
+      stdout: """
+        Promise exactly 5 cases a year (45 L) from 2027 for an average age of at least 22 years.
+        At 6 cases a year, the wine would be too young in the long run.
+        At 4 cases a year, the wine bottled in 2035 would be too young.
+        At 5 cases a year, the target is met.
+
+        Yearly transfers in litres, at 5 cases a year
+        Tier  Volume  Evaporates  Gives  Receives
+        A        900         720     45       765
+        B        900           0     45        45
+        C         90           0     45        45
+
+        Average age in years at each bottling
+        Year           A      B  C (bottled)
+        2027      300.00   1.00       100.00
+        Long run    1.17  21.17        23.17
+
+        Vintage mix in 2027, in percent
+        Vintage       A       B  C (bottled)
+        1727     100.00       -            -
+        1927          -       -       100.00
+        2026          -  100.00            -
+        Total    100.00  100.00       100.00
+
+        """,
+    }
+  })
+}
+
+test "a later year isn't always safer" with scenarios {
+  with_tool(() => {
+    write_file("a", "{header}A,900,80,,1727\nB,900,0,,2026\nC,90,0,,1927\n")
+    expect run_command("a --age 22 --cases 5 --from 2027").exit_code == 0
+    expect run_command("a --age 22 --cases 5 --from 2028").exit_code == 1
+  })
+}
+
+test "the earliest year can be the last allowed, and no later" with scenarios {
+  cases = each("", " --cases 1")
+  with_tool(() => {
+    write_file("tank", "{header}Tank,900,0,,2026")
+    last = run_command("tank --age 51 --from earliest{cases}")
+    expect last.exit_code == 0 and last == run_command("tank --age 51 --from 2077{cases}")
+    opening = advice_for("tank --age 51.01{cases}").1
+    expect advice_for("tank --age 51.01 --from earliest{cases}")
+      == (1, "{opening}\nWaiting until any year up to 2077 would not help.")
+  })
+}
+
+test "the help explains both options, and how --start differs" with scenarios {
+  with_tool(() => {
+    help = run_command("--help").stdout
+    for words in ["--from YEAR", "--from earliest", "--orders LIST", "no topping up before it"] {
+      expect help.contains(words)
     }
   })
 }

@@ -16,9 +16,10 @@ pub type YearCount = Count
 // FILE is a CSV with a row for each tier, youngest first, and the columns
 // tier,litres,evaporation_percent,max_transfer,vintages
 //
-// The forecast begins in the opening year. --start sets that year, and takes the tiers to be
-// as listed then, with no topping up before it. To wait, use --from: the solera rests until
-// that year, and its evaporation is still made up.
+// The forecast begins in the opening year, and by default so does the promise. --start sets
+// that year, and takes the tiers to be as listed then, with no topping up before it. To
+// wait, use --from: the solera rests until then, and its evaporation is still made up.
+// --from earliest takes the first year from which --cases, or else any count, can be promised.
 //
 // --orders are bottled on top of the promise, and have to meet the age too. Years in --from
 // and --orders run from the opening year to 50 years after it.
@@ -29,7 +30,7 @@ pub data Options {
   cases: Count?,              // try this many cases a year, in place of the most
   case_litres: CaseSize = 9,  // the wine in one case
   start: Year?,               // the opening year, if not the year after the newest vintage
-  from: Text?,                // the promise's first year, if not the opening year
+  from: Text?,                // the promise's first year, or earliest
   orders: List<Text>,         // signed cases by year, such as "2027:150 2029:300"
   exact: Bool,                // print the last year's mix as exact fractions
 }
@@ -46,6 +47,8 @@ pub Options is cli.Cli {
   from as "--from YEAR",
   orders as "--orders LIST"
 }
+
+pub fn Options.wants_earliest(self) -> Bool { @from == "earliest" }
 
 // cli refuses a number that's too long for an Int before it gets to YearCount's message.
 pub fn explained(take refusal: cli.Error) -> cli.Error {

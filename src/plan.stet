@@ -3,9 +3,10 @@ import ./forecast { Forecast, is_forecast }
 import ./fraction { Fraction, Years }
 import ./long_run { is_settled_age, settled_age }
 import ./options { Options }
-import ./promise { Goal, Offer, best_offer, can_promise, is_best_offer, obstacle }
+import ./promise { Goal, Offer, best_offer, can_promise, is_best_offer, most_cases, obstacle }
 import ./schedule { Schedule }
 import ./solera { Litres, Solera, Transfer }
+import ./timing { max_wait }
 
 // The age can dip after the printed years and recover later, so a promise is judged for longer.
 const min_years_judged = 100
@@ -13,9 +14,10 @@ const min_years_judged = 100
 pub data Plan {
   goal: Goal,
   offer: Offer?,
-  cases: Int,         // the yearly count that's forecast
-  is_safe: Bool,      // whether that count can be promised
-  outlook: Outlook?,  // none if the tiers can't supply some year
+  cases: Int,                // the yearly count that's forecast
+  is_safe: Bool,             // whether that count can be promised
+  outlook: Outlook?,         // none if the tiers can't supply some year
+  is_waiting_useless: Bool,  // whether she asked for the earliest year, and none will do
 }
 
 pub data Outlook {
@@ -33,9 +35,21 @@ pub fn make(solera: Solera, options: Options, asked: Schedule) -> Plan {
   // promise's hundredth. The number is written out so that a change to `min_years_judged` is
   // noticed.
   claim result.goal.age == options.age and result.goal.case_size == options.case_litres
-  claim result.goal.schedule == asked
+  claim result.goal.schedule.ordered == asked.ordered
   claim result.goal.years == max(options.years, result.goal.schedule.from + 100)
   claim is_best_offer(result.offer, solera, result.goal)
+
+  // The earliest year will do, and none before it would. Otherwise the year is the one asked for.
+  spec from = result.goal.schedule.from
+  claim if options.wants_earliest() and not result.is_waiting_useless {
+    result.is_safe and from <= 50 and no_year_will_do(solera, options, asked, from)
+  } else {
+    from == asked.from
+  }
+
+  claim if result.is_waiting_useless {
+    options.wants_earliest() and no_year_will_do(solera, options, asked, 51)
+  }
 
   // The tables are for her own count, or else for the most that's recommended.
   spec draw = options.case_litres * result.cases
@@ -53,14 +67,8 @@ pub fn make(solera: Solera, options: Options, asked: Schedule) -> Plan {
       and shown.keeps_to(solera, result.goal.schedule, draw, options.age)
   }
 
-  years_judged = max(options.years, asked.from + min_years_judged)
-  goal = Goal {
-    age: options.age,
-    years: years_judged,
-    case_size: options.case_litres,
-    schedule: asked,
-  }
-
+  earliest = if options.wants_earliest() { earliest_year(solera, options, asked) } else { none }
+  goal = goal_from(options, asked, earliest else asked.from)
   offer = best_offer(solera, goal)
 
   // If nothing can be promised, the forecast shows how the wine ages with no yearly draw.
@@ -71,7 +79,62 @@ pub fn make(solera: Solera, options: Options, asked: Schedule) -> Plan {
     cases,
     is_safe: cases > 0 and obstacle(solera, goal, cases) is none,
     outlook: outlook(solera, goal, goal.case_size * cases, options.years),
+    is_waiting_useless: options.wants_earliest() and earliest is none,
   }
+}
+
+fn goal_from(options: Options, asked: Schedule, from: Size) -> Goal {
+  claim is_goal_from(result, options, asked, from)
+
+  Goal {
+    age: options.age,
+    years: max(options.years, from + min_years_judged),
+    case_size: options.case_litres,
+    schedule: Schedule { ..asked, from },
+  }
+}
+
+spec fn is_goal_from(goal: Goal, options: Options, asked: Schedule, from: Int) -> Bool {
+  goal.age == options.age
+    and goal.years == max(options.years, from + 100)
+    and goal.case_size == options.case_litres
+    and goal.schedule.from == from
+    and goal.schedule.ordered == asked.ordered
+}
+
+// Her own count, or else any count, can't be promised from any of the first `years` years.
+pub spec fn no_year_will_do(solera: Solera, options: Options, asked: Schedule, years: Int) -> Bool {
+  every goal: Goal {
+    if goal.schedule.from < years and is_goal_from(goal, options, asked, goal.schedule.from) {
+      not will_do(solera, goal, options.cases)
+    }
+  }
+}
+
+spec fn will_do(solera: Solera, goal: Goal, wanted: Int?) -> Bool {
+  if wanted is some(cases) { return can_promise(solera, goal, cases) }
+  any cases: Int { cases >= 1 and can_promise(solera, goal, cases) }
+}
+
+// A later year isn't always safer, as old wine evaporates while it rests. So each is tried in turn.
+fn earliest_year(solera: Solera, options: Options, asked: Schedule) -> Size? {
+  claim no_year_will_do(solera, options, asked, result else 51)
+  claim if result is some(from) {
+    from <= 50 and will_do(solera, goal_from(options, asked, from), options.cases)
+  }
+
+  for from in 0..max_wait + 1 {
+    goal = goal_from(options, asked, from)
+    is_possible = if options.cases is some(cases) {
+      obstacle(solera, goal, cases) is none
+    } else {
+      most_cases(solera, goal) is not none
+    }
+
+    if is_possible { return from }
+  }
+
+  none
 }
 
 // No transfer is too much for its tier, and the wine is old enough in every row that bottles any.

@@ -139,7 +139,7 @@ fn last_refused_between(solera: Solera, goal: Goal, low: Int, high: Int) -> Int?
 }
 
 // The most whole cases that can be promised, or none if not even one can.
-fn most_cases(solera: Solera, goal: Goal) -> Int? {
+pub fn most_cases(solera: Solera, goal: Goal) -> Int? {
   claim if result is some(cases) { cases >= 1 and can_promise(solera, goal, cases) }
   claim every more: Int {
     if more > (result else 0) { not can_promise(solera, goal, more) }

@@ -19,7 +19,7 @@ const order_form = "a year and a whole number of cases, at least 1, such as 2027
 pub Problem is Shown {
   fn text(self) -> Text {
     match self {
-      :bad_from(opening) => "--from has to be a year {allowed_years(opening)}"
+      :bad_from(opening) => "--from has to be a year {allowed_years(opening)}, or earliest"
       :no_orders => "--orders is empty, but needs {order_form}"
       :bad_order(word) => "--orders: \"{word}\" has to be {order_form}"
       :bad_order_year(word, opening) =>
@@ -35,7 +35,9 @@ pub fn read(options: Options, opening: Int) -> Schedule {
   Schedule { from: read_from(options, opening), ordered: read_orders(options, opening) }
 }
 
+// For "earliest" this is the opening year, which stands if no year will do.
 fn read_from(options: Options, opening: Int) -> Size {
+  if options.wants_earliest() { return 0 }
   written = options.from else return 0
   years_after(opening, written) else fail Problem.bad_from(opening)
 }
