@@ -473,17 +473,53 @@ fn rounded_down(age: Ratio) -> Text { two_places(age.in_units(100)) }
 type FewCases = Int where 1 <= it <= 8
 type FewYears = Int where 1 <= it <= 6
 
+// The values of --from and --orders, which the model's tiers can supply along with HalfCases.
+data Sales { from: EarlyYear?, orders: Orders }
+data Signed { year: EarlyYear, cases: SignedCases }
+type EarlyYear = Int where 2027 <= it <= 2031
+type Orders = List<Signed> where it.size <= 2
+type SignedCases = Int where 1 <= it <= 2
+type HalfCases = Int where 1 <= it <= 4
+
+fn Sales.arguments(self) -> Text {
+  list = @orders.map(order => "{order.year}:{order.cases}").join(" ")
+  orders = if @orders.is_empty() { "" } else { " --orders '{list}'" }
+  "{@from.map(year => " --from {year}") else ""}{orders}"
+}
+
+fn Sales.cases_in(self, year: Int, yearly: Int) -> Int {
+  signed = @orders.sum(order => if order.year == year { Int(order.cases) } else { 0 })
+  if year >= (@from else 2027) { signed + yearly } else { signed }
+}
+
+fn litres_in(cases: Int) -> Ratio { ratio(45 * cases, 10) }
+
 test "every figure matches an exact cellar" (stack: Stack, cases: FewCases, years: FewYears)
     with scenarios {
-  draw = ratio(45 * cases, 10)
+  expect_the_models_tables(stack, cases, years, Sales { from: none, orders: [] })
+}
+
+test "every figure matches an exact cellar, with a rest and orders" (
+  stack: Stack,
+  cases: HalfCases,
+  years: FewYears,
+  sales: Sales,
+) with scenarios {
+  expect_the_models_tables(stack, cases, years, sales)
+}
+
+fn expect_the_models_tables(stack: Stack, cases: Int, years: Int, sales: Sales) {
   last_year = 2027 + years - 1
   var casks = filled(stack), age_rows = List<Text>()
   for year in 2027..=last_year {
-    if year > 2027 { casks = after_a_year(casks, stack, draw, year - 1) }
+    if year > 2027 {
+      casks = after_a_year(casks, stack, litres_in(sales.cases_in(year - 1, cases)), year - 1)
+    }
+
     age_rows.push("{year} {casks.map(cask => rounded_down(cask.age_in(year))).join(" ")}")
   }
 
-  worked = after_a_year(casks, stack, draw, last_year)
+  worked = after_a_year(casks, stack, litres_in(cases), last_year)
   var settled = List<Ratio>()
   for cask in worked {
     settled.push((settled.last() else ratio(0)).plus(cask.volume.over(cask.received)))
@@ -501,26 +537,46 @@ test "every figure matches an exact cellar" (stack: Stack, cases: FewCases, year
     exact_rows.push("T{at} long-run age {settled[at].exact()}")
   }
 
+  odd_years =
+    List.filled_by(9, offset => 2027 + offset).filter(year => sales.cases_in(year, cases) != cases)
   with_tool(() => {
     write_file("tiers", sheet_for(stack))
-    command = "tiers --age 1 --start 2027 --case-litres 4.5 --cases {cases} --years {years}"
-    [transfers, ages, mix] =
-      tables_in(run_command(command).stdout) else panic("there are three tables")
+    options = "--cases {cases} --years {years}{sales.arguments()}"
+    command = "tiers --age 1 --start 2027 --case-litres 4.5 {options}"
+    var tables = tables_in(run_command(command).stdout)
+    if not odd_years.is_empty() {
+      rows = tables.remove(1)
+      expect rows.size == odd_years.size + 1
+      for at, year in odd_years {
+        expect_odd_year(rows[at + 1], stack, year, sales.cases_in(year, cases))
+      }
+    }
+
+    [transfers, ages, mix] = tables else panic("three tables are always there")
     expect_transfers(transfers[1..], worked)
     expect ages[1..].map(row => row.join(" ")) == age_rows
     expect_percentages(mix[1..], casks)
-    expect tables_in(run_command("{command} --exact").stdout)[2].map(row => row.join(" "))
+    expect tables_in(run_command("{command} --exact").stdout).last()?.map(row => row.join(" "))
       == exact_rows
   })
+}
+
+fn read_litres(cell: Str) -> Ratio? {
+  solera.Litres.read(cell).map(litres => ratio(litres.units, 1_000_000))
+}
+
+fn expect_odd_year(row: [Text], stack: Stack, year: Int, cases: Int) {
+  casks = after_a_year(filled(stack), stack, litres_in(cases), year)
+  expect row[..2] == ["{year}", "{cases}"]
+  expect row[2..].map(read_litres) == casks.map(cask => some(cask.received))
 }
 
 fn expect_transfers(rows: [List<Text>], casks: [Cask]) {
   expect rows.size == casks.size
   for at, cask in casks {
     expect rows[at][0] == "T{at}"
-    expect rows[at][1..].map(
-      cell => solera.Litres.read(cell).map(litres => ratio(litres.units, 1_000_000))
-    ) == [cask.volume, cask.lost, cask.given, cask.received].map(litres => some(litres))
+    expect rows[at][1..].map(read_litres)
+      == [cask.volume, cask.lost, cask.given, cask.received].map(litres => some(litres))
   }
 }
 
@@ -1016,6 +1072,38 @@ test "the help explains both options, and how --start differs" with scenarios {
     help = run_command("--help").stdout
     for words in ["--from YEAR", "--from earliest", "--orders LIST", "no topping up before it"] {
       expect help.contains(words)
+    }
+  })
+}
+
+type ExtraAge = Int where 0 <= it <= 500  // in hundredths of a year
+
+test "the earliest year is the first that passes when it's typed" (
+  stack: Stack,
+  extra: ExtraAge,
+  cases: HalfCases?,
+  orders: Orders,
+) with scenarios {
+  set_time_limit(120s)
+  age = two_places(filled(stack)[stack.size - 1].age_in(2027).in_units(100) + extra)
+  options =
+    "{cases.map(count => " --cases {count}") else ""}{Sales { from: none, orders }.arguments()}"
+  command = "tiers --age {age} --start 2027 --case-litres 4.5 --years 2{options} --from"
+  with_tool(() => {
+    write_file("tiers", sheet_for(stack))
+    earliest = run_command("{command} earliest")
+    for year in 2027..=2077 {
+      typed = run_command("{command} {year}")
+      if typed.exit_code == 1 { continue }
+      expect typed.exit_code == 0 and earliest == typed
+      return
+    }
+
+    (lines, some(tables)) =
+      run_command("{command} 2027").stdout.cut_text("\n\n") else panic("there are tables")
+    expect earliest == CommandResult {
+      exit_code: 1,
+      stdout: "{lines}\nWaiting until any year up to 2077 would not help.\n\n{tables}",
     }
   })
 }

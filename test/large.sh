@@ -14,6 +14,14 @@ printf '%s\n' "$header" A,1000000000,0,,1000 B,1000000000,0,,9999 C,1000000000,0
 "$PROGRAM" extreme.csv --age 900 --case-litres 0.000001 > out
 expect_line '^Promise up to 3,333,333,333,333 cases .* from 10000 for '
 
+# The last allowed year has five digits here, and a year's orders can be a billion litres.
+code=0
+"$PROGRAM" extreme.csv --age 900 --case-litres 0.000001 --cases 1000000000000000 \
+  --from earliest --orders 10050:1000000000000000 > out || code=$?
+[ "$code" -eq 1 ] || { echo "the largest order exited with $code"; exit 1; }
+expect_line '^With the orders alone, the target is met'
+expect_line '^Waiting until any year up to 10050 would not help'
+
 # Volumes with few common factors make the longest fractions.
 echo "$header" > deep.csv
 for tier in $(seq 1 20); do
@@ -25,6 +33,10 @@ expect_line '^Total( +100\.00){20}$'
 # All 200 bottlings and the long run meet the target.
 old_enough=$(sed -n '/^Year /,/^Long run/p' out | awk 'NR > 1 && $NF >= 30' | wc -l)
 [ "$old_enough" -eq 201 ] || { echo "only $old_enough of 201 ages meet the target"; exit 1; }
+
+# The earliest year is a late one, and there's an order in every year from then on.
+"$PROGRAM" deep.csv --age 80 --from earliest --orders "$(seq 2068 2076 | sed 's/$/:1000/')" > out
+expect_line '^Promise up to 23,661,149 cases .* from 2068 for '
 
 # Among trillions of counts, it finds where the smaller ones start to fail.
 printf '%s\n' "$header" A,900000000,80,,1727 B,900000000,0,,2026 C,90000000,0,,1927 > gap.csv
