@@ -45,7 +45,7 @@ pub fn too_young_year(
   target: Years,
   years: Int,
 ) -> Int? {
-  require target >= 0, 0 < least <= most or least == most
+  require target >= 0, 0 < least <= most or 0 == least == most
   proved require schedule.is_supplied(solera, least, years)
   proved require schedule.is_supplied(solera, most, years)
   claim if result is some(year) {
@@ -86,7 +86,7 @@ pub fn is_surely_old_enough(
   target: Years,
   years: Int,
 ) -> Bool {
-  require target >= 0, 0 < least <= most or least == most
+  require target >= 0, 0 < least <= most or 0 == least == most
   proved require schedule.is_supplied(solera, least, years)
   proved require schedule.is_supplied(solera, most, years)
   claim every draw: Litres {
@@ -230,7 +230,7 @@ spec fn Side.holds(self, limit: Int, age: Int) -> Bool {
 }
 
 proof fn bound_holds(solera: Solera, bound: Bound, draw: Litres, year: Int, at: Int) {
-  require 0 <= bound.least <= draw <= bound.most, solera.can_supply(bound.most)
+  require 0 <= bound.least <= draw <= bound.most, bound.is_supplied(solera, year)
   require at < solera.tiers.size
   decreases year
   claim bound.side.holds(
@@ -245,15 +245,17 @@ proof fn bound_holds(solera: Solera, bound: Bound, draw: Litres, year: Int, at: 
     younger = limit(solera, bound, year - 1, at - 1)
     own_age = age(solera, bound.schedule, draw, year - 1, at)
     younger_age = age(solera, bound.schedule, draw, year - 1, at - 1)
-    solera.drawing_more_replaces_more(bound.least, draw, at)
-    solera.drawing_more_replaces_more(draw, bound.most, at)
+    due = bound.schedule.due(draw, year - 1)
+    solera.drawing_more_replaces_more(bound.schedule.due(bound.least, year - 1), due, at)
+    solera.drawing_more_replaces_more(due, bound.schedule.due(bound.most, year - 1), at)
 
     // The wine that stays is within its bound, and so is the wine that arrives.
-    mixed_limits = mixed_age(solera, draw, at, own, younger)
-    prove bound.side.holds(mixed_limits, mixed_age(solera, draw, at, own_age, younger_age))
+    mixed_limits = mixed_age(solera, due, at, own, younger)
+    prove bound.side.holds(mixed_limits, mixed_age(solera, due, at, own_age, younger_age))
 
     // A mix of the two bounds is oldest at one end of the range, and youngest at the other.
-    furthest = mixed_age(solera, bound.draw(younger > own), at, own, younger)
+    end = bound.schedule.due(bound.draw(younger > own), year - 1)
+    furthest = mixed_age(solera, end, at, own, younger)
     prove bound.side.holds(furthest, mixed_limits)
   }
 }

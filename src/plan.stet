@@ -31,6 +31,8 @@ pub data Outlook {
 pub data OddYear { year: Int, cases: Int, transfers: List<Transfer> }
 
 pub fn make(solera: Solera, options: Options, asked: Schedule) -> Plan {
+  require asked.ordered.size <= max_wait + 1  // So every order is in a year that's judged.
+
   // Counts are judged by her own age, case and schedule, on all the printed years and through the
   // promise's hundredth. The number is written out so that a change to `min_years_judged` is
   // noticed.

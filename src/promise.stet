@@ -125,9 +125,11 @@ fn last_refused_between(solera: Solera, goal: Goal, low: Int, high: Int) -> Int?
   most = goal.case_size * high
   prove every cases in low..=high {
     solera.can_supply(goal.case_size * cases)
+      and goal.schedule.is_supplied(solera, goal.case_size * cases, goal.years)
       and settles_old_enough(solera, goal.case_size * cases, goal.age)
   } by {
     solera.can_supply_less(goal.case_size * cases, most)
+    goal.schedule.less_is_supplied(solera, goal.case_size * cases, most, goal.years)
     drawing_less_keeps_the_target(solera, goal.case_size * cases, most, goal.age)
   }
 
@@ -217,9 +219,17 @@ fn failing_year(solera: Solera, goal: Goal, least: Litres, most: Litres, years: 
 
   // The ages can only be followed for as long as every draw in the range is supplied.
   supplied = goal.schedule.first_short_year(solera, most, years)?.year else years
+  proof goal.schedule.less_is_supplied(solera, least, most, supplied)
   if too_young_year(solera, goal.schedule, least, most, goal.age, supplied) is some(year) {
     return :too_young_in(year)
   }
 
-  :short_in(try goal.schedule.first_short_year(solera, least, years))
+  short = try goal.schedule.first_short_year(solera, least, years)
+  prove every draw: Litres {
+    if least <= draw { not goal.schedule.is_supplied(solera, draw, years) }
+  } by {
+    goal.schedule.less_is_supplied(solera, least, draw, years)
+  }
+
+  :short_in(short)
 }

@@ -2,7 +2,7 @@
 //
 // A year mixes a tier's gap from its settled age s with the younger tier's gap, in the proportions
 // that would turn s into s - 1. So if every gap is within some multiple of its tier's s, that
-// multiple shrinks each year.
+// multiple shrinks each year. That starts once the rest and the orders are over.
 import big { Nat }
 import ./blend { parts_under, years_under }
 import ./forecast { age, whole }
@@ -11,42 +11,53 @@ import ./schedule { Schedule }
 import ./solera { Litres, Solera }
 
 // A tier's age less its settled age, times both of their denominators.
-pub spec fn gap(solera: Solera, draw: Litres, year: Int, at: Int) -> Int {
+pub spec fn gap(solera: Solera, schedule: Schedule, draw: Litres, year: Int, at: Int) -> Int {
   require at < solera.tiers.size
 
-  age(solera, Schedule {}, draw, year, at) * denominator(solera, draw, at)
+  age(solera, schedule, draw, year, at) * denominator(solera, draw, at)
     - numerator(solera, draw, at) * whole(solera, year)
 }
 
 // For any `span` of years that's at least the settled age, the gap is at most
 //
-//     settled age * (the oldest starting age + 1) * span / (span + year)
+//     settled age * (the oldest starting age + steady + 1) * span / (span + year - steady)
 //
-// which goes to zero as the years pass.
+// where `steady` is the schedule's first steady year. That goes to zero as the years pass.
 pub proof fn ages_approach_the_settled_ones(
   solera: Solera,
+  schedule: Schedule,
   draw: Litres,
   span: Int,
   year: Int,
   at: Int,
 ) {
-  require solera.can_supply(draw), span >= 1, year >= 0, at < solera.tiers.size
+  require schedule.is_always_supplied(solera, draw), year >= schedule.steady_from()
+  require span >= 1, at < solera.tiers.size
   require denominator(solera, draw, at) > 0
   require numerator(solera, draw, at) <= span * denominator(solera, draw, at)
   decreases year
 
-  spec reach = solera.tiers[0].wine.parts.size * span
+  spec steady = schedule.steady_from()
+  spec vintages = solera.tiers[0].wine.parts.size + steady
+  spec reach = vintages * span
   spec most = reach * numerator(solera, draw, at) * whole(solera, year)
-  claim -most <= gap(solera, draw, year, at) * (span + year) <= most
+  claim -most <= gap(solera, schedule, draw, year, at) * (span + year - steady) <= most
 
   if at < 0 { return }
+  prove solera.can_supply(schedule.due(draw, steady))
   settles_a_year_older_or_more(solera, draw, at)
   top = numerator(solera, draw, at)
   bottom = denominator(solera, draw, at)
-  if year == 0 {
-    wine = solera.tiers[at].wine
-    no_wine_is_older_than_its_vintages(wine.parts, wine.parts.size)
-    first_gap(wine.total_age(), wine.whole.value(), top, bottom, wine.parts.size, span)
+  if year == steady {
+    ages_a_year_at_a_time(solera, schedule, draw, year, at)
+    first_gap(
+      age(solera, schedule, draw, year, at),
+      whole(solera, year),
+      top,
+      bottom,
+      vintages,
+      span,
+    )
     return
   }
 
@@ -55,37 +66,50 @@ pub proof fn ages_approach_the_settled_ones(
 
   // The younger tier settles no older, so the same span serves for it.
   prove younger_top <= span * denominator(solera, draw, at - 1)
-  ages_approach_the_settled_ones(solera, draw, span, year - 1, at)
-  ages_approach_the_settled_ones(solera, draw, span, year - 1, at - 1)
+  ages_approach_the_settled_ones(solera, schedule, draw, span, year - 1, at)
+  ages_approach_the_settled_ones(solera, schedule, draw, span, year - 1, at - 1)
 
   scale = solera.scale.value()
   kept = scale - solera.replaced(draw, at)
   added = solera.replaced(draw, at) * received
-  a_year_mixes_the_gaps(solera, draw, year - 1, at)
+  a_year_mixes_the_gaps(solera, schedule, draw, year - 1, at)
   before = reach * whole(solera, year - 1)
   next_gap(
-    gap(solera, draw, year - 1, at),
-    gap(solera, draw, year - 1, at - 1),
+    gap(solera, schedule, draw, year - 1, at),
+    gap(solera, schedule, draw, year - 1, at - 1),
     top,
     younger_top,
     kept,
     added,
     before,
-    span + year - 1,
+    span + year - steady - 1,
   )
-  shrinks(gap(solera, draw, year, at), top, bottom, scale * before, span + year - 1)
+  shrinks(
+    gap(solera, schedule, draw, year, at),
+    top,
+    bottom,
+    scale * before,
+    span + year - steady - 1,
+  )
 }
 
-proof fn a_year_mixes_the_gaps(solera: Solera, draw: Litres, year: Int, at: Int) {
-  require year >= 0, 0 <= at < solera.tiers.size
+proof fn a_year_mixes_the_gaps(
+  solera: Solera,
+  schedule: Schedule,
+  draw: Litres,
+  year: Int,
+  at: Int,
+) {
+  require year >= schedule.steady_from(), 0 <= at < solera.tiers.size
 
   spec scale = solera.scale.value()
   spec kept = scale - solera.replaced(draw, at)
   spec added = solera.replaced(draw, at) * solera.receives(draw, at).units
   claim kept * numerator(solera, draw, at) + added * numerator(solera, draw, at - 1)
     == scale * (numerator(solera, draw, at) - denominator(solera, draw, at))
-  claim gap(solera, draw, year + 1, at)
-    == kept * gap(solera, draw, year, at) + added * gap(solera, draw, year, at - 1)
+  claim gap(solera, schedule, draw, year + 1, at)
+    == kept * gap(solera, schedule, draw, year, at)
+      + added * gap(solera, schedule, draw, year, at - 1)
 }
 
 proof fn settles_a_year_older_or_more(solera: Solera, draw: Litres, at: Int) {
@@ -95,6 +119,32 @@ proof fn settles_a_year_older_or_more(solera: Solera, draw: Litres, at: Int) {
   claim if at >= 0 { numerator(solera, draw, at) >= denominator(solera, draw, at) }
 
   if at >= 0 { settles_a_year_older_or_more(solera, draw, at - 1) }
+}
+
+proof fn ages_a_year_at_a_time(
+  solera: Solera,
+  schedule: Schedule,
+  draw: Litres,
+  year: Int,
+  at: Int,
+) {
+  require year >= 0, schedule.is_supplied(solera, draw, year), at < solera.tiers.size
+  decreases year
+
+  spec vintages = solera.tiers[0].wine.parts.size + year
+  claim 0 <= age(solera, schedule, draw, year, at) <= vintages * whole(solera, year)
+
+  if at < 0 { return }
+  if year == 0 {
+    wine = solera.tiers[at].wine
+    no_wine_is_older_than_its_vintages(wine.parts, wine.parts.size)
+    return
+  }
+
+  ages_a_year_at_a_time(solera, schedule, draw, year - 1, at)
+  ages_a_year_at_a_time(solera, schedule, draw, year - 1, at - 1)
+  due = schedule.due(draw, year - 1)
+  solera.drawing_more_replaces_more(due, due, at)
 }
 
 proof fn no_wine_is_older_than_its_vintages(parts: [Nat], age: Int) {
