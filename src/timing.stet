@@ -1,6 +1,6 @@
 // Reads --from and --orders, whose years can only be checked once the sheet has given the opening
 // year.
-import ./options { Options }
+import ./options { CaseSize, Options }
 import ./schedule { Schedule }
 import ./solera { Litres, max_volume }
 
@@ -32,8 +32,52 @@ pub Problem is Shown {
 fn allowed_years(opening: Int) -> Text { "from {opening} to {opening + max_wait}" }
 
 pub fn read(options: Options, opening: Int) -> Schedule {
-  Schedule { from: read_from(options, opening), ordered: read_orders(options, opening) }
+  claim if succeeds { result.from <= 50 and result.ordered.size <= 51 }
+  claim if succeeds {
+    if options.from is some(year) and year != "earliest" {
+      parsed_int(year) == opening + result.from
+    } else {
+      result.from == 0
+    }
+  }
+
+  // No order is dropped, made up or moved to another year.
+  claim if succeeds {
+    are_orders_in(all_orders(options).word_list(), result.ordered, options.case_litres, opening)
+  }
+
+  from = read_from(options, opening)
+  if options.orders.any(list => list.is_blank()) { fail Problem.no_orders }
+  Schedule { from, ordered: read_orders(all_orders(options), options.case_litres, opening) }
 }
+
+// Every use of --orders counts, since a signed order mustn't be dropped.
+fn all_orders(options: Options) -> Text { options.orders.join(" ") }
+
+spec fn are_orders_in(
+  words: [List<u8>],
+  ordered: [Litres],
+  case_size: Litres,
+  opening: Int,
+) -> Bool {
+  every year: Int {
+    units_signed(words, case_size, opening + year)
+      == if 0 <= year < ordered.size { ordered[year].units } else { 0 }
+  }
+}
+
+// The millionths of a litre that the words order in this year.
+spec fn units_signed(words: [List<u8>], case_size: Litres, year: Int) -> Int {
+  words.sum(word => if year_in(word) == year {
+    case_size.units * (cases_in(word) else 0)
+  } else {
+    0
+  })
+}
+
+spec fn year_in(word: [u8]) -> Int? { parsed_int(word.cut(':').0) }
+
+spec fn cases_in(word: [u8]) -> Int? { parsed_int(try word.cut(':').1) }
 
 // For "earliest" this is the opening year, which stands if no year will do.
 fn read_from(options: Options, opening: Int) -> Size {
@@ -42,20 +86,21 @@ fn read_from(options: Options, opening: Int) -> Size {
   years_after(opening, written) else fail Problem.bad_from(opening)
 }
 
-// Every use of --orders counts, since a signed order mustn't be dropped.
-fn read_orders(options: Options, opening: Int) -> List<Litres> {
-  if options.orders.any(list => list.is_blank()) { fail Problem.no_orders }
+fn read_orders(text: Str, case_size: CaseSize, opening: Int) -> List<Litres> {
+  claim if succeeds {
+    result.size <= 51 and are_orders_in(text.word_list(), result, case_size, opening)
+  }
+
   var ordered = List<Litres>()
-  written = options.orders.join(" ")
-  for word in written.words() {
+  for at, word in text.words().list() {
+    invariant are_orders_in(text.word_list()[..at], ordered, case_size, opening)
+
     Order { year, cases } = read_order(word, opening)
     ordered.grow_to(year + 1, 0)
     room = max_volume - ordered[year]
-    if cases > room.units / options.case_litres.units {
-      fail Problem.too_much_ordered(opening + year)
-    }
+    if cases > room.units / case_size.units { fail Problem.too_much_ordered(opening + year) }
 
-    ordered[year] += options.case_litres * cases
+    ordered[year] += case_size * cases
   }
 
   ordered
@@ -65,6 +110,12 @@ data Order { year: Size, cases: Int }
 
 // Reads "2027:150".
 fn read_order(word: Str, opening: Int) -> Order {
+  claim if succeeds {
+    year_in(word) == opening + result.year and cases_in(word) == result.cases
+  }
+
+  claim if succeeds { result.year <= 50 and result.cases >= 1 }
+
   (written_year, some(count)) = word.cut(':') else fail Problem.bad_order(word)
   year = years_after(opening, written_year) else fail Problem.bad_order_year(word, opening)
   cases = count.to_int() else {
