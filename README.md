@@ -26,9 +26,10 @@ Then choose an age:
     Promise up to 266 cases a year (2,394 L) from 2027 for an average age of at least 8 years.
     At 267 cases a year, the wine bottled in 2031 would be too young.
 
-**Check the year in the headline.** It's the first bottling: your `--start`, which is optional, or else
-the year after the newest vintage. The program doesn't look at today's date, so the same input always
-gives the same answer. But a mistyped vintage or an old sheet moves that year, and the promise with it.
+**Check the year in the headline.** It's the promise's first year. Without `--from`, that's the
+**opening year**: your `--start`, which is optional, or else the year after the newest vintage. The
+program doesn't look at today's date, so the same input always gives the same answer. But a mistyped
+vintage or an old sheet moves that year, and the promise with it.
 
 "Up to" means that every smaller number of cases is safe too. Rarely, one isn't: old wine in an early
 tier can evaporate before a small draw has moved it along. Then it says "Promise 13 to 14 cases" or
@@ -40,14 +41,50 @@ vintage mix in the last year.
 | Option | Meaning |
 |-|-|
 | `--age YEARS` | The least average age of the bottled wine. Required. |
-| `--years N` | How many years to print, from 1 to 200. The default is 15. |
+| `--years N` | How many years to print, from 1 to 200, beginning with the opening year. The default is 15. |
 | `--cases N` | Judge and forecast your own yearly draw. |
 | `--case-litres LITRES` | The wine in a case. The default is 9, or twelve 750 ml bottles. |
-| `--start YEAR` | The first bottling. The default is the year after the newest vintage. |
+| `--start YEAR` | The opening year. The default is the year after the newest vintage. |
+| `--from YEAR` | The promise's first year, or `earliest`. The default is the opening year. |
+| `--orders LIST` | Signed cases by year, such as `"2027:150 2029:300"`. |
 | `--exact` | Print the last year's mix and ages, and the long-run ages, as exact fractions. |
 
 The exit code is 0 if the cases can be promised, 1 if none can or your `--cases` can't, 2 for bad
 input and 3 if output was lost. The file `-` is standard input.
+
+## Resting, and signed orders
+
+At `--age 10` the example can promise nothing from 2027. **`--from`** lets it rest first:
+
+    $ tmp/main examples/cape-tawny.csv --age 10 --from 2028
+    Promise up to 186 cases a year (1,674 L) from 2028 for an average age of at least 10 years.
+
+A year with nothing to bottle rests. Its evaporation is still made up through the tiers, within their
+limits, but the age target doesn't apply.
+
+**`--start` is no way to wait.** It takes the tiers to be just as listed in that year, so it skips the
+topping up with young wine before it. At `--age 12`, `--start 2030` offers 187 cases, but a cellar that
+rests until then can keep only the 158 that `--from 2030` offers. Use `--start` to say which year the
+sheet describes.
+
+**`--from earliest`** takes the first year from which your `--cases`, or else any count, can be promised,
+and answers as if you'd typed that year. A later year isn't always safer. If no year will do, it answers
+for the opening year, and says that waiting would not help.
+
+**`--orders`** lists whole cases that you've signed for, in any order, with spaces between. A year that's
+named twice has both, and a year can have up to a billion litres. Orders are bottled on top of the
+promise, and have to meet the target too. One more line judges bottling only them, through the last one:
+
+    $ tmp/main examples/cape-tawny.csv --age 8 --orders "2027:150 2029:300"
+    Promise up to 95 cases a year (855 L) from 2027 for an average age of at least 8 years.
+    At 96 cases a year, 2nd criadera would need more than its max_transfer in 2029.
+    With the orders alone, the target is met.
+
+The years in both options run from the opening year to 50 years after it.
+
+The yearly transfers and the long run are for the yearly count alone. The ages and the mix follow each
+year's real bottling. After the transfers, a fourth table lists any years whose total cases differ from
+the yearly count, printed or not. If any year can't be supplied, there are no tables.
 
 ## The model
 
@@ -58,7 +95,7 @@ wine. A wine's age is the year less its vintage, and ages are given just before 
 If the share p of a tier is replaced each year, its next age is `(1 - p) × its age + p × the younger
 tier's age + 1`. That settles at the younger tier's age plus 1/p, so the bottled wine settles toward
 the sum of 1/p over the tiers. On the way it can dip lower, so a draw is judged on the long run and on
-each of the next 100 years, or all the printed years if there are more.
+every year from the opening through the promise's hundredth, or the last printed if that's later.
 
 ## What's proved
 
@@ -66,26 +103,35 @@ For every solera, in any run that finishes:
 
 - **The tiers are what the cells say.** If a sheet is accepted, each row becomes one tier, in order,
   with that name, volume, evaporation, limit and share of each vintage, and nothing is rounded. The
-  first bottling is in your `--start` year, or else in the year after the newest wine that a tier holds.
+  opening year is your `--start`, or else the year after the newest wine that a tier holds.
 - **No two tiers in an accepted sheet have the same name,** even if spaces at the ends and capitals
   from A to Z are ignored. If a sheet is refused for a repeat, the two rows do share that name, and
   it's the first repeat.
-- **The headline names the first bottling,** which is the first year that the promise is judged on, and
-  the year of the forecast's first ages. That the table labels them with that year is only tested.
+- **The promise's first year and the orders are what the options say.** If they're accepted, no order is
+  dropped, made up or moved, and every year is an allowed one.
+- **The headline names the promise's first year.** The judging and the forecast's ages begin in the
+  opening year. That the tables label them with the right years is only tested.
 - **The mix is exact.** Each vintage's fraction is the one that the model gives, in which no litre of
   it appears or vanishes, and the fractions in every tier always sum to exactly one. The rounded
   percentages total 100, and each is within 0.01 of the exact one.
-- **No transfer takes more than a tier holds** after evaporation or passes its `max_transfer`, and
+- **No transfer in any year takes more than a tier holds** after evaporation or passes its `max_transfer`, and
   every tier receives exactly what it gave and lost.
-- **Every number of cases that's offered meets your age target** in each printed year, in each of the
-  first 100 years and in the long run. No larger number can be promised, and nor can the one just
-  below the offer. If none is offered, none can be promised. The headline says "up to" only if the
-  offer starts at one case.
-- **The tables' figures are for your `--cases`, or else for the most that's offered.** Once the sheet
+- **At every number of cases that's offered, the promise and every order are bottled in full at your age
+  target or more,** in each judged year, and the long run meets the target too. No larger number can be
+  promised, and nor can the one just below the offer. If none is offered, none can be promised. The
+  headline says "up to" only if the offer starts at one case.
+- **`--from earliest` takes a year that will do, and never passes over one.** If it finds none, no
+  allowed year will do.
+- **The tables' figures are for your `--cases`, or else for the most that's offered.** Once the input
   is accepted, and unless output is lost, the exit code is 0 just when that number can be promised.
-  Then every bottled age in the forecast meets the target. A sheet that's refused exits with 2.
-- **The reason for refusing a number is true,** and is the first that applies: a shortage in the oldest
-  tier that has one, the long run, or the first year that's too young.
+  Then the forecast meets the target in every year that bottles any wine. A sheet, a `--from` or a list
+  of orders that's refused exits with 2.
+- **There are figures for the tables just when every year can be supplied,** and the years that differ
+  are all listed, each with its own transfers, and no others.
+- **The reason for refusing a number is true,** and is the first that applies: a shortage at the yearly
+  count alone, the long run, or the first year that fails, where a shortage comes before the age. A
+  shortage is in the oldest tier that has one. The verdict on the orders alone is true too, and is for
+  the first year that fails.
 - **The ages obey the recurrence above.** In any tier that receives wine, they come as close as you like
   to its long-run age, which is the only one that a year leaves unchanged once the younger tier has
   settled.
@@ -95,16 +141,17 @@ For every solera, in any run that finishes:
 
 These are only tested:
 
-- **Before the cells:** reading the file and the options, splitting the CSV, numbering its lines and
-  finding its columns, and that good input is accepted at all. Generated sheets are read back, with
-  their columns in any order, and give the same tiers however their vintages are listed.
+- **Before the cells:** reading the file and the command line, joining repeated `--orders`, splitting
+  the CSV, numbering its lines and finding its columns, and that good input is accepted at all.
+  Generated sheets are read back, with their columns in any order, and give the same tiers however their
+  vintages are listed.
 - **After the figures:** that the printed text shows the proved figures and reasons, each in the right
-  sentence, row and column with the right year, how litres, counts and percentages are written, and
-  reducing `--exact` fractions to lowest terms. On generated sheets, every figure in the tables is
-  compared with a separate, exact cellar that pours litres (src/cellar_model.tests).
+  sentence, row and column with the right year and in order, how litres, counts and percentages are
+  written, and reducing `--exact` fractions to lowest terms. On generated sheets, every figure in the
+  tables is compared with a separate, exact cellar that pours litres (src/cellar_model.tests).
 - **The exit codes** for bad options and lost output, and the wording of error messages.
 - **That a run finishes,** with no crash and in reasonable time. test/large.sh tries the largest
-  volumes, and 200 years of 20 tiers.
+  volumes and orders, the longest wait, and 200 years of 20 tiers.
 
 The limits on the options and the cells, and that a tier's starting percentages total 100, are checked
 at run time, and input that breaks one is refused.

@@ -67,10 +67,10 @@ pub Problem is Shown {
 
 pub data Sheet {
   solera: Solera,
-  start: Int,  // the year of the first bottling
+  start: Int,  // the opening year
 }
 
-// Unless a start is chosen, the first bottling is in the year after the newest vintage.
+// Unless a start is chosen, the opening year is the one after the newest vintage.
 pub fn read(text: Str, chosen_start: Year?) -> Sheet {
   claim if succeeds { is_sheet_of(result, read_cells(text), chosen_start) }
   claim if succeeds { have_own_names(result.solera.tiers) }
