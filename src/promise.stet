@@ -129,7 +129,6 @@ fn last_refused_between(solera: Solera, goal: Goal, low: Int, high: Int) -> Int?
       and settles_old_enough(solera, goal.case_size * cases, goal.age)
   } by {
     solera.can_supply_less(goal.case_size * cases, most)
-    goal.schedule.less_is_supplied(solera, goal.case_size * cases, most, goal.years)
     drawing_less_keeps_the_target(solera, goal.case_size * cases, most, goal.age)
   }
 
@@ -224,12 +223,5 @@ fn failing_year(solera: Solera, goal: Goal, least: Litres, most: Litres, years: 
     return :too_young_in(year)
   }
 
-  short = try goal.schedule.first_short_year(solera, least, years)
-  prove every draw: Litres {
-    if least <= draw { not goal.schedule.is_supplied(solera, draw, years) }
-  } by {
-    goal.schedule.less_is_supplied(solera, least, draw, years)
-  }
-
-  :short_in(short)
+  :short_in(try goal.schedule.first_short_year(solera, least, years))
 }

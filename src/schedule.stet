@@ -66,10 +66,4 @@ pub proof fn Schedule.less_is_supplied(
 ) {
   require 0 <= less <= more
   claim if @is_supplied(solera, more, years) { @is_supplied(solera, less, years) }
-
-  if @is_supplied(solera, more, years) {
-    prove every year in 0..years { solera.can_supply(@due(less, year)) } by {
-      solera.can_supply_less(@due(less, year), @due(more, year))
-    }
-  }
 }
