@@ -1,7 +1,10 @@
 # Notes
 
 ## Open questions
-None.
+- What should `--pallet` say when rounding down lands on a count that fails? Under "Promise 13 to 14
+  cases", pallets of 6 round down to 12 cases, whose wine would be too young. Rules 3 and 6 forbid
+  offering that, so for now there is no offer in pallets. One pallet (6 cases) would be safe there.
+  Should it look further down, and offer that?
 
 ## Rules that must always hold
 1. The vintage fractions in every tier always sum to exactly one.
@@ -16,6 +19,8 @@ None.
 8. The year in the headline is the promise's first year. The judging and the forecast begin in the
    opening year, which is the same year unless `--from` moves the promise.
 9. `--from earliest` never passes over a year that would do.
+10. The cases that the line on pallets promises fill its pallets exactly, and are never more than the
+    headline's most.
 
 ## Other rules
 - The yearly transfers that I enter are `max_transfer`, `--cases` and `--orders`. Every tier is topped
@@ -48,6 +53,14 @@ None.
 - An offer runs down from the most cases to just above the first count that fails, whose reason is
   given too. If one does fail, the offer is "exactly N" or "M to N". Counts below that one may work,
   and `--cases` tells.
+- `--pallet` is a whole number of cases from 1 to 10,000. Anything else is refused, with a message that
+  names the option.
+- With `--pallet`, a line under the headline gives the most cases offered, rounded down to whole
+  pallets, even if I give `--cases`. Orders and `--cases` are never rounded.
+- There's no offer in pallets if that leaves none, or a count that can't be promised. A count that can
+  be is offered even if it's below the headline's "M to N".
+- The yearly count for the tables is my `--cases`, else the cases on the pallets offered, else the most
+  cases offered, else 0. Pallets have no say in the exit code, or in the year that `--from earliest` takes.
 - If nothing can be promised, the forecast is for bottling only the orders and making up evaporation.
 - If any year can't be supplied, printed or not, there are no tables.
 - The yearly transfers and the long run are for the yearly count alone. The ages and the mix follow
