@@ -1,20 +1,22 @@
 // Says what can be promised, and what stands in the way of more.
 import printf
+import ./options { Options }
+import ./pallets { Pallets }
 import ./plan { Plan }
 import ./promise { Goal, Obstacle, Offer, obstacle, obstacle_to_orders }
 import ./sheet { Sheet }
 import ./solera { Litres, Shortage }
 import ./timing { max_wait }
 
-// The offer, why the counts on either side of it fail, and verdicts on the count that was asked
-// for and on any orders.
-pub fn recommendation(sheet: Sheet, chosen: Plan, asked: Int?) -> Text {
+// The offer in cases and in any pallets, why the counts on either side of it fail, and verdicts on
+// the count that was asked for and on any orders.
+pub fn recommendation(sheet: Sheet, chosen: Plan, options: Options) -> Text {
   claim result.starts_with(headline(chosen.goal, chosen.offer, sheet.start))
 
   Plan { goal, offer, .. } = chosen
   var counts: List<Int> = [(offer?.most else 0) + 1]
   if offer is some(range) and range.fewest > 1 { counts.push(range.fewest - 1) }
-  if asked is some(cases) { counts.push_unique(cases) }
+  if options.cases is some(cases) { counts.push_unique(cases) }
 
   var lines = counts.map(
     cases => "At {yearly(cases)}, {verdict(obstacle(sheet.solera, goal, cases), sheet)}.\n"
@@ -27,7 +29,8 @@ pub fn recommendation(sheet: Sheet, chosen: Plan, asked: Int?) -> Text {
     lines.push("Waiting until any year up to {sheet.start + max_wait} would not help.\n")
   }
 
-  "{headline(goal, offer, sheet.start)}\n{lines.join("")}"
+  in_pallets = options.pallet.map(size => pallet_line(size, chosen.pallets)) else ""
+  "{headline(goal, offer, sheet.start)}\n{in_pallets}{lines.join("")}"
 }
 
 fn headline(goal: Goal, offer: Offer?, opening: Int) -> Text {
@@ -49,6 +52,12 @@ fn headline(goal: Goal, offer: Offer?, opening: Int) -> Text {
   }
 
   "Promise {amount}{terms}"
+}
+
+fn pallet_line(size: Int, offered: Pallets?) -> Text {
+  opening = "In whole pallets of {size.with_noun("case")}"
+  some(Pallets { count, cases }) = offered else return "{opening}, there is no offer.\n"
+  "{opening}, promise {count.with_noun("pallet")} a year ({cases.with_noun("case")}).\n"
 }
 
 fn verdict(reason: Obstacle?, sheet: Sheet) -> Text {

@@ -13,9 +13,9 @@ import ./sheet { Sheet }
 import ./timing
 
 fn answer(cellar: Sheet, chosen: Plan, options: Options) -> Text {
-  claim result.starts_with(advice.recommendation(cellar, chosen, options.cases))
+  claim result.starts_with(advice.recommendation(cellar, chosen, options))
 
-  var text = advice.recommendation(cellar, chosen, options.cases)
+  var text = advice.recommendation(cellar, chosen, options)
   for section in report.tables(cellar, chosen, options.exact) { text.add("\n{section}") }
 
   text

@@ -11,6 +11,8 @@ pub type Count = Int where it >= 1, "has to be at least 1"
 pub type YearCount = Count
   where it <= 200, "has to be from 1 to 200, as it's a number of years and not a year"
 
+pub type PalletSize = Int where 1 <= it <= 10_000, "has to be from 1 to 10,000"
+
 // Forecasts the ages in a solera, and finds the most cases that can be promised each year.
 //
 // FILE is a CSV with a row for each tier, youngest first, and the columns
@@ -23,12 +25,17 @@ pub type YearCount = Count
 //
 // --orders are bottled on top of the promise, and have to meet the age too. Years in --from
 // and --orders run from the opening year to 50 years after it.
+//
+// --pallet adds a line with the most cases rounded down to whole pallets, if that count can
+// be promised. The tables are then for that count, unless you give --cases. Orders and
+// --cases are never rounded.
 pub data Options {
   file: cli.FileOrDash,
   age: TargetAge,             // the least average age of the bottled wine
   years: YearCount = 15,      // how many years to print, from 1 to 200
   cases: Count?,              // try this many cases a year, in place of the most
   case_litres: CaseSize = 9,  // the wine in one case
+  pallet: PalletSize?,        // the cases on one pallet, from 1 to 10,000
   start: Year?,               // the opening year, if not the year after the newest vintage
   from: Text?,                // the promise's first year, or earliest
   orders: List<Text>,         // signed cases by year, such as "2027:150 2029:300"
@@ -43,6 +50,7 @@ pub Options is cli.Cli {
   years as "--years N",
   cases as "--cases N",
   case_litres as "--case-litres LITRES",
+  pallet as "--pallet N",
   start as "--start YEAR",
   from as "--from YEAR",
   orders as "--orders LIST"

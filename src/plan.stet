@@ -3,6 +3,7 @@ import ./forecast { Forecast, is_forecast }
 import ./fraction { Fraction, Years }
 import ./long_run { is_settled_age, settled_age }
 import ./options { Options }
+import ./pallets { Pallets, whole_pallets }
 import ./promise { Goal, Offer, best_offer, can_promise, is_best_offer, most_cases, obstacle }
 import ./schedule { Schedule }
 import ./solera { Litres, Solera, Transfer }
@@ -14,6 +15,7 @@ const min_years_judged = 100
 pub data Plan {
   goal: Goal,
   offer: Offer?,
+  pallets: Pallets?,         // the offer in whole pallets, if she asked and there is one
   cases: Int,                // the yearly count that's forecast
   is_safe: Bool,             // whether that count can be promised
   outlook: Outlook?,         // none if the tiers can't supply some year
@@ -53,9 +55,9 @@ pub fn make(solera: Solera, options: Options, asked: Schedule) -> Plan {
     options.wants_earliest() and no_year_will_do(solera, options, asked, 51)
   }
 
-  // The tables are for her own count, or else for the most that's recommended.
+  // The tables are for her own count, else for the pallets, else for the most that's recommended.
   spec draw = options.case_litres * result.cases
-  claim result.cases == (options.cases else result.offer?.most else 0)
+  claim result.cases == (options.cases else result.pallets?.cases else result.offer?.most else 0)
   claim result.is_safe == (result.cases > 0 and can_promise(solera, result.goal, result.cases))
   claim (result.outlook is not none) == result.goal.schedule.is_always_supplied(solera, draw)
   claim if result.outlook is some(shown) {
@@ -72,12 +74,18 @@ pub fn make(solera: Solera, options: Options, asked: Schedule) -> Plan {
   earliest = if options.wants_earliest() { earliest_year(solera, options, asked) } else { none }
   goal = goal_from(options, asked, earliest else asked.from)
   offer = best_offer(solera, goal)
+  pallets = if options.pallet is some(size) {
+    whole_pallets(solera, goal, offer, size)
+  } else {
+    none
+  }
 
   // If nothing can be promised, the forecast shows how the wine ages with no yearly draw.
-  cases = options.cases else offer?.most else 0
+  cases = options.cases else pallets?.cases else offer?.most else 0
   Plan {
     goal,
     offer,
+    pallets,
     cases,
     is_safe: cases > 0 and obstacle(solera, goal, cases) is none,
     outlook: outlook(solera, goal, goal.case_size * cases, options.years),
