@@ -1407,3 +1407,73 @@ test "the help explains --pallet" with scenarios {
     expect help.contains("--pallet N") and help.contains("rounded down to whole pallets")
   })
 }
+
+// Only 1 to 7 cases, 13 and 14 are old enough.
+test "doesn't round down to pallets whose wine would be too young" with scenarios {
+  (size, offered, cases) = each(
+    (6, "there is no offer", 14),
+    (7, "promise 2 pallets a year (14 cases)", 14),
+    (12, "there is no offer", 14),
+    (13, "promise 1 pallet a year (13 cases)", 13),
+  )
+  with_tool(() => {
+    write_file("b", "{header}A,9000,80,,1726\nB,4500,0,,2006\nC,180,10,,1826")
+    run = run_command("b --age 33 --start 2026 --pallet {size}")
+    expect run.exit_code == 0 and run.stdout.starts_with("Promise 13 to 14 cases ")
+    expect run.stdout.lines()[1] == "In whole pallets of {size} cases, {offered}."
+    expect run.stdout.contains("\nYearly transfers in litres, at {cases} cases a year\n")
+  })
+}
+
+test "writes a single case, and thousands of pallets" with scenarios {
+  with_tool(() => {
+    expect advice_for("tawny --age 8 --case-litres 2000 --pallet 1").1.lines()[1]
+      == "In whole pallets of 1 case, promise 1 pallet a year (1 case)."
+    expect advice_for("tawny --age 1 --case-litres 1 --pallet 2").1.lines()[1]
+      == "In whole pallets of 2 cases, promise 1,777 pallets a year (3,554 cases)."
+  })
+}
+
+test "the earliest year doesn't wait for a whole pallet" with scenarios {
+  command = "tawny --age 10 --pallet 200 --from"
+  with_tool(() => {
+    run = run_command("{command} earliest")
+    expect run.exit_code == 0 and run == run_command("{command} 2028")
+    expect run.stdout.contains("there is no offer")
+    expect run_command("{command} 2029").stdout.contains("promise 1 pallet")
+  })
+}
+
+type SmallPallet = Int where 1 <= it <= 30
+
+test "pallets add one line, and give the tables that --cases would" (
+  stack: Stack,
+  age: Target,
+  size: SmallPallet,
+  cases: FewCases?,
+  sales: Sales,
+) with scenarios {
+  set_time_limit(120s)
+  command = "tiers --age {age} --start 2027 --years 3{sales.arguments()}"
+  own = cases.map(count => " --cases {count}") else ""
+  with_tool(() => {
+    write_file("tiers", sheet_for(stack))
+    plain = run_command("{command}{own}")
+    most = words_in(plain.stdout.cut_text(" case").0).last()?.to_int() else 0
+    rounded = most - most % size
+    by_hand = run_command("{command} --cases {rounded}")
+    is_offered = by_hand.exit_code == 0
+    offered = if is_offered {
+      "promise {(rounded / size).with_noun("pallet")} a year ({rounded.with_noun("case")})"
+    } else {
+      "there is no offer"
+    }
+
+    line = "In whole pallets of {size.with_noun("case")}, {offered}."
+    run = run_command("{command}{own} --pallet {size}")
+    expect run.exit_code == plain.exit_code and run.stdout.lines()[1] == line
+    expect run.stdout.replace("{line}\n", "").cut_text("\n\n").0 == plain.stdout.cut_text("\n\n").0
+    expect tables_in(run.stdout)
+      == tables_in(if is_offered and cases is none { by_hand.stdout } else { plain.stdout })
+  })
+}

@@ -45,6 +45,11 @@ expect_line '^Promise 4,741,006 to 5,281,500 cases'
 "$PROGRAM" gap.csv --age 22 --case-litres 0.000001 > out
 expect_line '^Promise 42,669,052,615,024 to 47,533,508,435,041 cases'
 
+# Those trillions of cases, on the largest pallets.
+"$PROGRAM" gap.csv --age 22 --case-litres 0.000001 --pallet 10000 > out
+expect_line '^In whole pallets of 10,000 cases, promise 4,753,350,843 pallets a year \(47,533,508,430,000 cases\)'
+expect_line '^Yearly transfers in litres, at 47,533,508,430,000 cases'
+
 # A row for each of 100,000 barrels, with the first one pasted again at the end.
 { echo "$header"; seq 1 100000 | sed 's/.*/Barrel &,225,3,,2026/'; echo 'barrel 1,225,3,,2026'; } > barrels.csv
 code=0
