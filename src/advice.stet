@@ -12,6 +12,11 @@ import ./timing { max_wait }
 // the count that was asked for and on any orders.
 pub fn recommendation(sheet: Sheet, chosen: Plan, options: Options) -> Text {
   claim result.starts_with(headline(chosen.goal, chosen.offer, sheet.start))
+  claim if options.pallet is some(size) {
+    result.starts_with(
+      "{headline(chosen.goal, chosen.offer, sheet.start)}\n{pallet_line(size, chosen.pallets)}"
+    )
+  }
 
   Plan { goal, offer, .. } = chosen
   var counts: List<Int> = [(offer?.most else 0) + 1]

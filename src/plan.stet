@@ -3,7 +3,7 @@ import ./forecast { Forecast, is_forecast }
 import ./fraction { Fraction, Years }
 import ./long_run { is_settled_age, settled_age }
 import ./options { Options }
-import ./pallets { Pallets, whole_pallets }
+import ./pallets { Pallets, is_pallet_offer, whole_pallets }
 import ./promise { Goal, Offer, best_offer, can_promise, is_best_offer, most_cases, obstacle }
 import ./schedule { Schedule }
 import ./solera { Litres, Solera, Transfer }
@@ -43,6 +43,13 @@ pub fn make(solera: Solera, options: Options, asked: Schedule) -> Plan {
   claim result.goal.years == max(options.years, result.goal.schedule.from + 100)
   claim is_best_offer(result.offer, solera, result.goal)
 
+  // The pallets come from that offer, whatever her own count is.
+  claim if options.pallet is some(size) {
+    is_pallet_offer(result.pallets, solera, result.goal, result.offer?.most else 0, size)
+  } else {
+    result.pallets is none
+  }
+
   // The earliest year will do, and none before it would. Otherwise the year is the one asked for.
   spec from = result.goal.schedule.from
   claim if options.wants_earliest() and not result.is_waiting_useless {
@@ -62,6 +69,15 @@ pub fn make(solera: Solera, options: Options, asked: Schedule) -> Plan {
   claim (result.outlook is not none) == result.goal.schedule.is_always_supplied(solera, draw)
   claim if result.outlook is some(shown) {
     is_outlook(shown, solera, result.goal, draw, options.years)
+  }
+
+  // Pallets have no say in the exit code.
+  claim result.is_safe == will_do(solera, result.goal, options.cases)
+
+  // The harm: a contract in pallets that she can't keep, or for more than the headline allows.
+  claim if result.pallets is some(signed) {
+    can_promise(solera, result.goal, signed.cases)
+      and 1 <= signed.cases <= (result.offer?.most else 0)
   }
 
   // The harm: tables that show her a draw which was recommended, and yet misses her target.
