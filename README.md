@@ -44,6 +44,7 @@ vintage mix in the last year.
 | `--years N` | How many years to print, from 1 to 200, beginning with the opening year. The default is 15. |
 | `--cases N` | Judge and forecast your own yearly draw. |
 | `--case-litres LITRES` | The wine in a case. The default is 9, or twelve 750 ml bottles. |
+| `--pallet N` | The cases on one pallet, from 1 to 10,000. Gives the offer in whole pallets too. |
 | `--start YEAR` | The opening year. The default is the year after the newest vintage. |
 | `--from YEAR` | The promise's first year, or `earliest`. The default is the opening year. |
 | `--orders LIST` | Signed cases by year, such as `"2027:150 2029:300"`. |
@@ -86,6 +87,27 @@ The yearly transfers and the long run are for the yearly count alone. The ages a
 year's real bottling. After the transfers, a fourth table lists any years whose total cases differ from
 the yearly count, printed or not. If any year can't be supplied, there are no tables.
 
+## Whole pallets
+
+**`--pallet`** adds a line under the headline, with the most cases rounded down to whole pallets:
+
+    $ tmp/main examples/cape-tawny.csv --age 8 --pallet 56
+    Promise up to 266 cases a year (2,394 L) from 2027 for an average age of at least 8 years.
+    In whole pallets of 56 cases, promise 4 pallets a year (224 cases).
+    At 267 cases a year, the wine bottled in 2031 would be too young.
+
+The line says "there is no offer" if the cases don't fill one pallet. It also says so if the rounded
+count would miss your target, which can only happen when the headline doesn't say "up to". Under
+"Promise 13 to 14 cases", pallets of 6 round down to 12 cases, which fail. With such a headline, try any
+smaller number of pallets with `--cases` before you sign for it.
+
+The yearly count for the tables is your `--cases`, else the cases on the pallets offered, else the most
+cases offered, else 0. Your `--cases` needn't fill whole pallets, and doesn't change what the line is
+about. Orders stay in cases, on top of the promise, and are never rounded.
+
+The rest of the advice and the exit code are the same as without `--pallet`. So is the year that
+`--from earliest` takes, even if that year has no pallet to offer.
+
 ## The model
 
 Each year, evaporation takes from every vintage alike. The draw is bottled from the oldest tier. Then
@@ -122,8 +144,12 @@ For every solera, in any run that finishes:
   headline says "up to" only if the offer starts at one case.
 - **`--from earliest` takes a year that will do, and never passes over one.** If it finds none, no
   allowed year will do.
-- **The tables' figures are for your `--cases`, or else for the most that's offered.** Once the input
-  is accepted, and unless output is lost, the exit code is 0 just when that number can be promised.
+- **The pallets offered are exactly full, and their cases can be promised.** They're never more than the
+  headline's most, and one more pallet would be. There's no offer in pallets only if rounding down
+  leaves none, or a count that can't be promised. Their line comes directly under the headline.
+- **The tables' figures are for your `--cases`, else for the pallets offered, else for the most that's
+  offered.** Once the input is accepted, and unless output is lost, the exit code is 0 just when that
+  number can be promised. With or without pallets, that's when your `--cases`, or else any count, can be.
   Then the forecast meets the target in every year that bottles any wine. A sheet, a `--from` or a list
   of orders that's refused exits with 2.
 - **There are figures for the tables just when every year can be supplied,** and the years that differ
@@ -149,6 +175,7 @@ These are only tested:
   sentence, row and column with the right year and in order, how litres, counts and percentages are
   written, and reducing `--exact` fractions to lowest terms. On generated sheets, every figure in the
   tables is compared with a separate, exact cellar that pours litres (src/cellar_model.tests).
+- **That `--pallet` leaves the other lines of advice as they were.**
 - **The exit codes** for bad options and lost output, and the wording of error messages.
 - **That a run finishes,** with no crash and in reasonable time. test/large.sh tries the largest
   volumes and orders, the longest wait, and 200 years of 20 tiers.
