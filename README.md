@@ -121,7 +121,12 @@ every year from the opening through the promise's hundredth, or the last printed
 
 ## What's proved
 
-For every solera, in any run that finishes:
+These rules hold for every solera, in any run that finishes. They cover the work from the sheet's cells
+to the figures. Splitting the file into cells, and printing the figures, even the headline's number of
+cases, are only tested. The **judged years** run from the opening year through the promise's hundredth,
+or the last printed if that's later.
+
+The input:
 
 - **The tiers are what the cells say.** If a sheet is accepted, each row becomes one tier, in order,
   with that name, volume, evaporation, limit and share of each vintage, and nothing is rounded. The
@@ -130,38 +135,45 @@ For every solera, in any run that finishes:
   from A to Z are ignored. If a sheet is refused for a repeat, the two rows do share that name, and
   it's the first repeat.
 - **The promise's first year and the orders are what the options say.** If they're accepted, no order is
-  dropped, made up or moved, and every year is an allowed one.
-- **The headline names the promise's first year.** The judging and the forecast's ages begin in the
-  opening year. That the tables label them with the right years is only tested.
+  dropped, made up or moved, and every year is an allowed one. That a malformed order, such as
+  `2027:1,000`, is refused rather than skipped is only tested.
+
+The advice:
+
+- **Every number of cases that's offered can be promised.** That means that in each judged year, the
+  promise and every order are bottled in full at your target age or more, and that the long run meets
+  the target too.
+- **You couldn't promise more than is offered,** or the number just below the offer. If nothing is
+  offered, nothing can be promised.
+- **The headline names the promise's first year,** and says "up to" only if the offer starts at one case.
+- **`--from earliest` takes the first year that will do.** If it finds none, no allowed year will do.
+- **The pallets offered are exactly full, and their cases can be promised.** They're the most cases
+  offered, rounded down to whole pallets. That offer is withheld only if it would be no pallets, or a
+  count that can't be promised. Its line comes directly under the headline.
+- **The reason for refusing a number is true,** and is the first of these that applies: the tiers can't
+  supply that number even without orders, the wine is too young in the long run, or some year fails.
+  It names the first year that fails, a shortage before the age, and the oldest tier that's short.
+- **The verdict on the orders alone is true,** and names the first year that fails, if one does.
+- **The exit code is 0 if your `--cases` can be promised, and 1 if not.** Without `--cases`, it's 0 if any
+  number can be, whether or not that fills a pallet. The exceptions are bad input and lost output. A
+  sheet, a `--from` or a list of orders that's refused exits with 2.
+
+The tables:
+
+- **Their yearly count is your `--cases`,** else the cases on the pallets offered, else the most cases
+  offered, else 0. If that count can be promised, the forecast meets the target in every year that
+  bottles any wine.
+- **There are figures for the tables if every year can be supplied, and otherwise none.** They list
+  exactly the years whose cases differ from the yearly count, each with its own transfers.
+- **No transfer in any year takes more than a tier holds** after evaporation or passes its
+  `max_transfer`, and every tier receives exactly what it gave and lost.
 - **The mix is exact.** Each vintage's fraction is the one that the model gives, in which no litre of
   it appears or vanishes, and the fractions in every tier always sum to exactly one. The rounded
   percentages total 100, and each is within 0.01 of the exact one.
-- **No transfer in any year takes more than a tier holds** after evaporation or passes its `max_transfer`, and
-  every tier receives exactly what it gave and lost.
-- **At every number of cases that's offered, the promise and every order are bottled in full at your age
-  target or more,** in each judged year, and the long run meets the target too. No larger number can be
-  promised, and nor can the one just below the offer. If none is offered, none can be promised. The
-  headline says "up to" only if the offer starts at one case.
-- **`--from earliest` takes a year that will do, and never passes over one.** If it finds none, no
-  allowed year will do.
-- **The pallets offered are exactly full, and their cases can be promised.** They're never more than the
-  headline's most, and one more pallet would be. There's no offer in pallets only if rounding down
-  leaves none, or a count that can't be promised. Their line comes directly under the headline.
-- **The tables' figures are for your `--cases`, else for the pallets offered, else for the most that's
-  offered.** Once the input is accepted, and unless output is lost, the exit code is 0 just when that
-  number can be promised. With or without pallets, that's when your `--cases`, or else any count, can be.
-  Then the forecast meets the target in every year that bottles any wine. A sheet, a `--from` or a list
-  of orders that's refused exits with 2.
-- **There are figures for the tables just when every year can be supplied,** and the years that differ
-  are all listed, each with its own transfers, and no others.
-- **The reason for refusing a number is true,** and is the first that applies: a shortage at the yearly
-  count alone, the long run, or the first year that fails, where a shortage comes before the age. A
-  shortage is in the oldest tier that has one. The verdict on the orders alone is true too, and is for
-  the first year that fails.
-- **The ages obey the recurrence above.** In any tier that receives wine, they come as close as you like
-  to its long-run age, which is the only one that a year leaves unchanged once the younger tier has
-  settled.
-- **An age's digits are rounded down** to hundredths, never up.
+- **The ages begin in the opening year, and follow the formula above.** In any tier that goes on
+  receiving wine, they come as close as you like to its long-run age. Once the younger tier has settled,
+  that's the only age that a year leaves unchanged.
+- **An age is rounded down** to hundredths, never up.
 
 ## Where the proofs stop
 
