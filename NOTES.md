@@ -1,10 +1,7 @@
 # Notes
 
 ## Open questions
-- What should `--pallet` say when rounding down lands on a count that fails? Under "Promise 13 to 14
-  cases", pallets of 6 round down to 12 cases, whose wine would be too young. Rules 3 and 6 forbid
-  offering that, so for now there is no offer in pallets. One pallet (6 cases) would be safe there.
-  Should it look further down, and offer that?
+None.
 
 ## Rules that must always hold
 1. The vintage fractions in every tier always sum to exactly one.
@@ -40,7 +37,14 @@
   through the last order.
 - `--from earliest` takes the first allowed year from which my `--cases`, or else any count, can be
   promised, and answers as if I'd typed it. If there's none, it answers for the opening year, and ends
-  the advice by saying that waiting wouldn't help.
+  the advice by saying that waiting wouldn't help, or with `--cases`, that it wouldn't allow that count.
+- If the promise's first year is after the opening year, a line says that the sheet is taken to be the
+  cellar in the opening year, with nothing bottled before the promise, or only the orders if any comes
+  before its first year. That's so by `--from earliest` too, and even if nothing is offered.
+- If the first tier's exact average age in the opening year is greater than the last's, a line says to
+  check the order of the rows. A tie gets none, and the sheet is still judged as listed.
+- After the "At" lines come the lines on the orders alone, on the order of the rows, on the years before
+  the promise, and on waiting, in that order.
 - `--years` is from 1 to 200. More is refused before the sheet is read, with a message that gives the
   limit and says that it's a number of years and not a year.
 - Names are the same if they differ only in spaces at their ends (no-break spaces too), or in capitals
@@ -57,8 +61,8 @@
   names the option.
 - With `--pallet`, a line under the headline gives the most cases offered, rounded down to whole
   pallets, even if I give `--cases`. Orders and `--cases` are never rounded.
-- There's no offer in pallets if that leaves none, or a count that can't be promised. A count that can
-  be is offered even if it's below the headline's "M to N".
+- There's no offer in pallets if that leaves none, or a count that can't be promised, and no smaller
+  number of pallets is tried. A count that can be is offered even if it's below the headline's "M to N".
 - The yearly count for the tables is my `--cases`, else the cases on the pallets offered, else the most
   cases offered, else 0. Pallets have no say in the exit code, or in the year that `--from earliest` takes.
 - If nothing can be promised, the forecast is for bottling only the orders and making up evaporation.
