@@ -4,18 +4,23 @@ import ./options { Options }
 import ./pallets { Pallets }
 import ./plan { Plan }
 import ./promise { Goal, Obstacle, Offer, obstacle, obstacle_to_orders }
+import ./schedule { Schedule }
 import ./sheet { Sheet }
 import ./solera { Litres, Shortage }
 import ./timing { max_wait }
 
-// The offer in cases and in any pallets, why the counts on either side of it fail, and verdicts on
-// the count that was asked for and on any orders.
+// The offer in cases and in any pallets, why the counts on either side of it fail, verdicts on the
+// count that was asked for and on any orders, and what she should know before she relies on them.
 pub fn recommendation(sheet: Sheet, chosen: Plan, options: Options) -> Text {
   claim result.starts_with(headline(chosen.goal, chosen.offer, sheet.start))
   claim if options.pallet is some(size) {
     result.starts_with(
       "{headline(chosen.goal, chosen.offer, sheet.start)}\n{pallet_line(size, chosen.pallets)}"
     )
+  }
+
+  claim if chosen.goal.schedule.from > 0 {
+    result.contains(rest_line(chosen.goal.schedule, sheet.start))
   }
 
   Plan { goal, offer, .. } = chosen
@@ -30,6 +35,7 @@ pub fn recommendation(sheet: Sheet, chosen: Plan, options: Options) -> Text {
     lines.push("With the orders alone, {verdict(obstacle_to_orders(sheet.solera, goal), sheet)}.\n")
   }
 
+  if goal.schedule.from > 0 { lines.push(rest_line(goal.schedule, sheet.start)) }
   if chosen.is_waiting_useless {
     lines.push("Waiting until any year up to {sheet.start + max_wait} would not help.\n")
   }
@@ -63,6 +69,13 @@ fn pallet_line(size: Int, offered: Pallets?) -> Text {
   opening = "In whole pallets of {size.with_noun("case")}"
   some(Pallets { count, cases }) = offered else return "{opening}, there is no offer.\n"
   "{opening}, promise {count.with_noun("pallet")} a year ({cases.with_noun("case")}).\n"
+}
+
+// A later promise hides the opening year from the headline, and with it that the sheet is an old
+// one.
+fn rest_line(schedule: Schedule, opening: Int) -> Text {
+  bottled = if schedule.has_order_before_promise() { "only the orders" } else { "nothing" }
+  "This takes the sheet to be the cellar in {opening}, with {bottled} bottled before {opening + schedule.from}.\n"
 }
 
 fn verdict(reason: Obstacle?, sheet: Sheet) -> Text {

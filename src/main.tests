@@ -657,6 +657,7 @@ test "the solera rests, and is topped up, until the promise begins" with scenari
       stdout: """
         Promise up to 158 cases a year (1,422 L) from 2030 for an average age of at least 12 years.
         At 159 cases a year, the wine bottled in 2032 would be too young.
+        This takes the sheet to be the cellar in 2027, with nothing bottled before 2030.
 
         Yearly transfers in litres, at 158 cases a year
         Tier          Volume  Evaporates  Gives  Receives
@@ -734,7 +735,10 @@ test "judges through the promise's hundredth year, or the last printed" with sce
   )
   with_tool(() => {
     write_file("dip", late_dip(vintage).replace("1926", "1928"))
-    expect advice_for("dip --age 90 --from 2028 --years {years}").1.lines()[1..] == [verdict]
+    expect advice_for("dip --age 90 --from 2028 --years {years}").1.lines()[1..] == [
+      verdict,
+      "This takes the sheet to be the cellar in 2027, with nothing bottled before 2028.",
+    ]
   })
 }
 
@@ -749,6 +753,7 @@ test "orders come in any order and add up, and a year that isn't printed is list
           Promise up to 272 cases a year (2,448 L) from 2029 for an average age of at least 8 years.
           At 273 cases a year, the wine bottled in 2033 would be too young.
           With the orders alone, the target is met.
+          This takes the sheet to be the cellar in 2027, with only the orders bottled before 2029.
 
           Yearly transfers in litres, at 272 cases a year
           Tier          Volume  Evaporates  Gives  Receives
@@ -819,7 +824,14 @@ test "the orders alone are judged from the opening year through the last one" wi
   with_tool(() => {
     write_file("leaky", "{header}Keg,10,0,,2026\nVat,900,2,,2020")
     (code, text) = advice_for(options)
-    expect code == exit_code and text.lines()[2..] == ["With the orders alone, {verdict}."]
+    rest = if options.contains("--from 2030") {
+      "\nThis takes the sheet to be the cellar in 2027, with only the orders bottled before 2030."
+    } else {
+      ""
+    }
+
+    expect code == exit_code
+    expect text.lines()[2..].join("\n") == "With the orders alone, {verdict}.{rest}"
   })
 }
 
@@ -885,6 +897,7 @@ test "finds the earliest year for her own count" with scenarios {
         Promise up to 229 cases a year (2,061 L) from 2029 for an average age of at least 10 years.
         At 230 cases a year, the wine bottled in 2035 would be too young.
         At 220 cases a year, the target is met.
+        This takes the sheet to be the cellar in 2027, with nothing bottled before 2029.
 
         Yearly transfers in litres, at 220 cases a year
         Tier          Volume  Evaporates  Gives  Receives
@@ -932,6 +945,7 @@ test "finds the earliest year for any count, and --exact follows the real bottli
           Promise up to 42 cases a year (378 L) from 2029 for an average age of at least 3.5 years.
           At 43 cases a year, the wine would be too young in the long run.
           With the orders alone, the target is met.
+          This takes the sheet to be the cellar in 2027, with nothing bottled before 2029.
 
           Yearly transfers in litres, at 42 cases a year
           Tier      Volume  Evaporates  Gives  Receives
@@ -1273,6 +1287,7 @@ test "gives the pallets from the earliest year" with scenarios {
         Promise up to 158 cases a year (1,422 L) from 2030 for an average age of at least 12 years.
         In whole pallets of 56 cases, promise 2 pallets a year (112 cases).
         At 159 cases a year, the wine bottled in 2032 would be too young.
+        This takes the sheet to be the cellar in 2027, with nothing bottled before 2030.
 
         Yearly transfers in litres, at 112 cases a year
         Tier          Volume  Evaporates  Gives  Receives
@@ -1475,5 +1490,84 @@ test "pallets add one line, and give the tables that --cases would" (
     expect run.stdout.replace("{line}\n", "").cut_text("\n\n").0 == plain.stdout.cut_text("\n\n").0
     expect tables_in(run.stdout)
       == tables_in(if is_offered and cases is none { by_hand.stdout } else { plain.stdout })
+  })
+}
+
+test "says which years it takes to rest" with scenarios {
+  with_tool(() => {
+    expect run_command("tawny --age 8 --from 2030 --years 4") == CommandResult {
+      exit_code: 0,
+      stdout: """
+        Promise up to 310 cases a year (2,790 L) from 2030 for an average age of at least 8 years.
+        At 311 cases a year, the wine would be too young in the long run.
+        This takes the sheet to be the cellar in 2027, with nothing bottled before 2030.
+
+        Yearly transfers in litres, at 310 cases a year
+        Tier          Volume  Evaporates  Gives  Receives
+        2nd criadera   9,000         360  3,375     3,735
+        1st criadera   9,000         315  3,060     3,375
+        Solera         9,000         270  2,790     3,060
+
+        Litres received in the years that differ
+        Year  Cases  2nd criadera  1st criadera  Solera
+        2027      0           945           585     270
+        2028      0           945           585     270
+        2029      0           945           585     270
+
+        Average age in years at each bottling
+        Year      2nd criadera  1st criadera  Solera (bottled)
+        2027              1.00          3.60              9.75
+        2028              1.89          4.43             10.56
+        2029              2.69          5.26             11.38
+        2030              3.41          6.09             12.19
+        Long run          2.40          5.07              8.01
+
+        Vintage mix in 2030, in percent
+        Vintage  2nd criadera  1st criadera  Solera (bottled)
+        2015                -             -             22.82
+        2018                -             -             68.45
+        2023                -         49.04              4.90
+        2024                -         32.70              3.26
+        2026            71.69         16.33              0.55
+        2027             8.41          1.25              0.02
+        2028             9.40          0.68                 -
+        2029            10.50             -                 -
+        Total          100.00        100.00            100.00
+
+        """,
+    }
+  })
+}
+
+test "says so even if nothing is offered, and names her own opening year" with scenarios {
+  with_tool(() => {
+    expect advice_for("tawny --age 40 --start 2030 --from 2031")
+      == (
+        1,
+        """
+          No cases can be promised from 2031 for an average age of at least 40 years.
+          At 1 case a year, the wine bottled in 2031 would be too young.
+          This takes the sheet to be the cellar in 2030, with nothing bottled before 2031.
+          """,
+      )
+  })
+}
+
+// The lines of advice after the headline and the verdicts.
+fn cautions_for(arguments: Str) -> List<Text> {
+  lines = advice_for(arguments).1.lines()[1..].map(line => copy line)
+  lines.filter(
+    line => not line.starts_with("At ") and not line.starts_with("With the orders alone")
+  )
+}
+
+test "a later promise always says what's bottled before it" (sales: Sales, age: Target)
+    with scenarios {
+  from = sales.from else 2027
+  bottled = if sales.orders.any(order => order.year < from) { "only the orders" } else { "nothing" }
+  line = "This takes the sheet to be the cellar in 2027, with {bottled} bottled before {from}."
+  with_tool(() => {
+    cautions = cautions_for("tawny --age {2 * age} --years 1{sales.arguments()}")
+    expect cautions.join("\n") == if from > 2027 { line } else { "" }
   })
 }

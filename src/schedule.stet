@@ -24,6 +24,12 @@ pub fn Schedule.draw_in(self, yearly: Litres, year: Int) -> Litres {
 // From this year on, just the yearly draw is bottled.
 pub fn Schedule.steady_from(self) -> Size { max(@from, @ordered.size) }
 
+pub fn Schedule.has_order_before_promise(self) -> Bool {
+  claim result == any year in 0..@from { @due(0, year) > 0 }
+
+  @ordered.first_items(@from).any(litres => litres > 0)
+}
+
 // The tiers can supply all that's due in each of the first `years` years.
 pub spec fn Schedule.is_supplied(self, solera: Solera, yearly: Litres, years: Int) -> Bool {
   every year in 0..years { solera.can_supply(@due(yearly, year)) }
