@@ -9,6 +9,8 @@ import ./sheet { Sheet }
 import ./solera { Litres, Shortage }
 import ./timing { max_wait }
 
+const row_order_line = "Check the order of the rows: the youngest tier goes first, but the first tier's wine is older than the last's.\n"
+
 // The offer in cases and in any pallets, why the counts on either side of it fail, verdicts on the
 // count that was asked for and on any orders, and what she should know before she relies on them.
 pub fn recommendation(sheet: Sheet, chosen: Plan, options: Options) -> Text {
@@ -19,6 +21,7 @@ pub fn recommendation(sheet: Sheet, chosen: Plan, options: Options) -> Text {
     )
   }
 
+  claim if sheet.solera.looks_upside_down() { result.contains(row_order_line) }
   claim if chosen.goal.schedule.from > 0 {
     result.contains(rest_line(chosen.goal.schedule, sheet.start))
   }
@@ -35,6 +38,7 @@ pub fn recommendation(sheet: Sheet, chosen: Plan, options: Options) -> Text {
     lines.push("With the orders alone, {verdict(obstacle_to_orders(sheet.solera, goal), sheet)}.\n")
   }
 
+  if sheet.solera.looks_upside_down() { lines.push(row_order_line) }
   if goal.schedule.from > 0 { lines.push(rest_line(goal.schedule, sheet.start)) }
   if chosen.is_waiting_useless {
     lines.push("Waiting until any year up to {sheet.start + max_wait} would not help.\n")

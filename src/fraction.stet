@@ -44,6 +44,10 @@ pub fn Fraction.is_at_least(self, target: Years) -> Bool {
   natural(100).mul(@numerator).compare(natural(target.units).mul(@denominator)) >= 0
 }
 
+pub fn Fraction.is_above(self, other: Fraction) -> Bool {
+  @numerator.mul(other.denominator).compare(other.numerator.mul(@denominator)) > 0
+}
+
 // Two decimal places, rounded down.
 pub fn Fraction.decimal_text(self) -> Text {
   claim result == fixed_point_text(100 * @numerator.value() / @denominator.value(), 2)

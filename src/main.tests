@@ -6,6 +6,8 @@ import ./cellar_model { Cask, Ratio, Stack, after_a_year, filled, ratio, sheet_f
 const tawny: Str = embed "../examples/cape-tawny.csv"
 const header = "tier,litres,evaporation_percent,max_transfer,vintages\n"
 
+const upside_down = "Check the order of the rows: the youngest tier goes first, but the first tier's wine is older than the last's."
+
 fn with_tool(scene: fn()) {
   scenarios.run(main, autostart: false, files: [("tawny", tawny)], scene)
 }
@@ -72,6 +74,7 @@ test "doesn't say \"up to\" if only a single case would miss the target" with sc
       Promise exactly 2 cases a year (47 L) from 2027 for an average age of at least 22 years.
       At 3 cases a year, the wine would be too young in the long run.
       At 1 case a year, the wine bottled in 2038 would be too young.
+      {upside_down}
       """
   })
 }
@@ -96,6 +99,7 @@ test "doesn't say \"up to\" if a smaller count would miss the target" with scena
           At 6 cases a year, the wine would be too young in the long run.
           At 4 cases a year, the wine bottled in 2035 would be too young.
           At 2 cases a year, the target is met.
+          {upside_down}
           """,
       )
 
@@ -107,6 +111,7 @@ test "doesn't say \"up to\" if a smaller count would miss the target" with scena
           Promise 13 to 14 cases a year (117 to 126 L) from 2026 for an average age of at least 33 years.
           At 15 cases a year, the wine would be too young in the long run.
           At 12 cases a year, the wine bottled in 2031 would be too young.
+          {upside_down}
           """,
       )
   })
@@ -162,6 +167,7 @@ test "an exact offer's headline and tables start in the same year" with scenario
         Promise exactly 5 cases a year (45 L) from 2027 for an average age of at least 22 years.
         At 6 cases a year, the wine would be too young in the long run.
         At 4 cases a year, the wine bottled in 2035 would be too young.
+        {upside_down}
 
         Yearly transfers in litres, at 5 cases a year
         Tier  Volume  Evaporates  Gives  Receives
@@ -1037,6 +1043,7 @@ test "the earliest year can be the opening year" with scenarios {
         At 6 cases a year, the wine would be too young in the long run.
         At 4 cases a year, the wine bottled in 2035 would be too young.
         At 5 cases a year, the target is met.
+        {upside_down}
 
         Yearly transfers in litres, at 5 cases a year
         Tier  Volume  Evaporates  Gives  Receives
@@ -1569,5 +1576,151 @@ test "a later promise always says what's bottled before it" (sales: Sales, age: 
   with_tool(() => {
     cautions = cautions_for("tawny --age {2 * age} --years 1{sales.arguments()}")
     expect cautions.join("\n") == if from > 2027 { line } else { "" }
+  })
+}
+
+// The example, with its rows oldest first.
+fn tawny_reversed() -> Text { "{header}{tawny.lines()[1..].reversed().join("\n")}\n" }
+
+test "warns of a sheet that's upside down, and judges it as listed" with scenarios {
+  with_tool(() => {
+    write_file("a", tawny_reversed())
+    expect run_command("a --age 8 --from earliest --years 1") == CommandResult {
+      exit_code: 0,
+      stdout: """
+        Promise up to 303 cases a year (2,727 L) from 2034 for an average age of at least 8 years.
+        At 304 cases a year, the wine would be too young in the long run.
+        Check the order of the rows: the youngest tier goes first, but the first tier's wine is older than the last's.
+        This takes the sheet to be the cellar in 2027, with nothing bottled before 2034.
+
+        Yearly transfers in litres, at 303 cases a year
+        Tier          Volume  Evaporates  Gives  Receives
+        Solera         9,000         270  3,402     3,672
+        1st criadera   9,000         315  3,087     3,402
+        2nd criadera   9,000         360  2,727     3,087
+
+        Litres received in the years that differ
+        Year  Cases  Solera  1st criadera  2nd criadera
+        2027      0     945           675           360
+        2028      0     945           675           360
+        2029      0     945           675           360
+        2030      0     945           675           360
+        2031      0     945           675           360
+        2032      0     945           675           360
+        2033      0     945           675           360
+
+        Average age in years at each bottling
+        Year      Solera  1st criadera  2nd criadera (bottled)
+        2027        9.75          3.60                    1.00
+        Long run    2.45          5.09                    8.01
+
+        Vintage mix in 2027, in percent
+        Vintage  Solera  1st criadera  2nd criadera (bottled)
+        2015      25.00             -                       -
+        2018      75.00             -                       -
+        2023          -         60.00                       -
+        2024          -         40.00                       -
+        2026          -             -                  100.00
+        Total    100.00        100.00                  100.00
+
+        """,
+    }
+  })
+}
+
+test "the warnings follow the line on the orders alone" with scenarios {
+  with_tool(() => {
+    write_file("a", tawny.replace(",2026", ",2016"))
+    expect run_command("a --age 8 --from 2027 --orders 2027:20 --pallet 56 --years 3")
+      == CommandResult {
+        exit_code: 0,
+        stdout: """
+          Promise up to 310 cases a year (2,790 L) from 2027 for an average age of at least 8 years.
+          In whole pallets of 56 cases, promise 5 pallets a year (280 cases).
+          At 311 cases a year, the wine would be too young in the long run.
+          With the orders alone, the target is met.
+          Check the order of the rows: the youngest tier goes first, but the first tier's wine is older than the last's.
+          This takes the sheet to be the cellar in 2025, with nothing bottled before 2027.
+
+          Yearly transfers in litres, at 280 cases a year
+          Tier          Volume  Evaporates  Gives  Receives
+          2nd criadera   9,000         360  3,105     3,465
+          1st criadera   9,000         315  2,790     3,105
+          Solera         9,000         270  2,520     2,790
+
+          Litres received in the years that differ
+          Year  Cases  2nd criadera  1st criadera  Solera
+          2025      0           945           585     270
+          2026      0           945           585     270
+          2027    300         3,645         3,285   2,970
+
+          Average age in years at each bottling
+          Year      2nd criadera  1st criadera  Solera (bottled)
+          2025              9.00          1.60              7.75
+          2026              9.05          3.08              8.56
+          2027              9.10          4.46              9.40
+          Long run          2.59          5.49              8.72
+
+          Vintage mix in 2027, in percent
+          Vintage  2nd criadera  1st criadera  Solera (bottled)
+          2015                -             -             23.52
+          2016            80.10         11.89              0.20
+          2018                -             -             70.56
+          2023                -         52.46              3.43
+          2024                -         34.97              2.29
+          2025             9.40          0.68                 -
+          2026            10.50             -                 -
+          Total          100.00        100.00            100.00
+
+          """,
+      }
+  })
+}
+
+test "a tie in age isn't upside down" with scenarios {
+  with_tool(() => {
+    write_file("a", "{header}Criadera,900,4,,2018:50 2026:50\nSolera,900,3,,2022\n")
+    expect run_command("a --age 4 --years 1") == CommandResult {
+      exit_code: 0,
+      stdout: """
+        Promise up to 45 cases a year (405 L) from 2027 for an average age of at least 4 years.
+        At 46 cases a year, the wine would be too young in the long run.
+
+        Yearly transfers in litres, at 45 cases a year
+        Tier      Volume  Evaporates  Gives  Receives
+        Criadera     900          36    432       468
+        Solera       900          27    405       432
+
+        Average age in years at each bottling
+        Year      Criadera  Solera (bottled)
+        2027          5.00              5.00
+        Long run      1.92              4.00
+
+        Vintage mix in 2027, in percent
+        Vintage  Criadera  Solera (bottled)
+        2018        50.00                 -
+        2022            -            100.00
+        2026        50.00                 -
+        Total      100.00            100.00
+
+        """,
+    }
+  })
+}
+
+test "the ages are compared exactly, and not as they're printed" with scenarios {
+  with_tool(() => {
+    write_file("a", "{header}A,900,4,,2021:0.01 2022:99.99\nB,900,3,,2022\n")
+    expect cautions_for("a --age 4") == [upside_down]
+  })
+}
+
+test "warns just when the first tier is older than the last" (stack: Stack) with scenarios {
+  // A share has four places, so these ages are exact.
+  ages = filled(stack).map(cask => cask.age_in(2027).in_units(10_000))
+  with_tool(() => {
+    write_file("tiers", sheet_for(stack))
+    expect cautions_for("tiers --age 3 --years 1").join("\n")
+      == if ages[0] > ages[ages.size - 1] { upside_down } else { "" }
   })
 }

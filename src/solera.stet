@@ -67,6 +67,15 @@ fn missing_factor(number: Nat, divisor: Int) -> Int {
 // The position of the tier that's bottled from.
 pub fn Solera.oldest(self) -> Size { @tiers.size - 1 }
 
+// Whether the first tier's exact average age is greater than the last's, in the opening year.
+pub fn Solera.looks_upside_down(self) -> Bool {
+  spec first = @tiers[0].wine
+  spec last = @tiers[@tiers.size - 1].wine
+  claim result == (first.total_age() * last.whole.value() > last.total_age() * first.whole.value())
+
+  @tiers[0].wine.average_age().is_above(@tiers[@oldest()].wine.average_age())
+}
+
 // A tier makes up for the draw, for its own evaporation, and for that of every older tier.
 pub spec fn Solera.receives(self, draw: Litres, at: Int) -> Litres {
   require 0 <= at <= @tiers.size
