@@ -40,9 +40,7 @@ pub fn recommendation(sheet: Sheet, chosen: Plan, options: Options) -> Text {
 
   if sheet.solera.looks_upside_down() { lines.push(row_order_line) }
   if goal.schedule.from > 0 { lines.push(rest_line(goal.schedule, sheet.start)) }
-  if chosen.is_waiting_useless {
-    lines.push("Waiting until any year up to {sheet.start + max_wait} would not help.\n")
-  }
+  if chosen.is_waiting_useless { lines.push(waiting_line(options.cases, sheet.start)) }
 
   in_pallets = options.pallet.map(size => pallet_line(size, chosen.pallets)) else ""
   "{headline(goal, offer, sheet.start)}\n{in_pallets}{lines.join("")}"
@@ -80,6 +78,12 @@ fn pallet_line(size: Int, offered: Pallets?) -> Text {
 fn rest_line(schedule: Schedule, opening: Int) -> Text {
   bottled = if schedule.has_order_before_promise() { "only the orders" } else { "nothing" }
   "This takes the sheet to be the cellar in {opening}, with {bottled} bottled before {opening + schedule.from}.\n"
+}
+
+// Only her own count was tried, if she gave one, so a smaller one may still be worth waiting for.
+fn waiting_line(wanted: Int?, opening: Int) -> Text {
+  outcome = if wanted is some(cases) { "allow {yearly(cases)}" } else { "help" }
+  "Waiting until any year up to {opening + max_wait} would not {outcome}.\n"
 }
 
 fn verdict(reason: Obstacle?, sheet: Sheet) -> Text {

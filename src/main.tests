@@ -1077,14 +1077,14 @@ test "a later year isn't always safer" with scenarios {
 }
 
 test "the earliest year can be the last allowed, and no later" with scenarios {
-  cases = each("", " --cases 1")
+  (cases, outcome) = each(("", "help"), (" --cases 1", "allow 1 case a year"))
   with_tool(() => {
     write_file("tank", "{header}Tank,900,0,,2026")
     last = run_command("tank --age 51 --from earliest{cases}")
     expect last.exit_code == 0 and last == run_command("tank --age 51 --from 2077{cases}")
     opening = advice_for("tank --age 51.01{cases}").1
     expect advice_for("tank --age 51.01 --from earliest{cases}")
-      == (1, "{opening}\nWaiting until any year up to 2077 would not help.")
+      == (1, "{opening}\nWaiting until any year up to 2077 would not {outcome}.")
   })
 }
 
@@ -1122,9 +1122,10 @@ test "the earliest year is the first that passes when it's typed" (
 
     (lines, some(tables)) =
       run_command("{command} 2027").stdout.cut_text("\n\n") else panic("there are tables")
+    outcome = cases.map(count => "allow {count.with_noun("case")} a year") else "help"
     expect earliest == CommandResult {
       exit_code: 1,
-      stdout: "{lines}\nWaiting until any year up to 2077 would not help.\n\n{tables}",
+      stdout: "{lines}\nWaiting until any year up to 2077 would not {outcome}.\n\n{tables}",
     }
   })
 }
@@ -1722,5 +1723,83 @@ test "warns just when the first tier is older than the last" (stack: Stack) with
     write_file("tiers", sheet_for(stack))
     expect cautions_for("tiers --age 3 --years 1").join("\n")
       == if ages[0] > ages[ages.size - 1] { upside_down } else { "" }
+  })
+}
+
+test "names the count that waiting wouldn't allow, since a smaller one may do" with scenarios {
+  with_tool(() => {
+    expect run_command("tawny --age 10 --cases 300 --from earliest --years 1") == CommandResult {
+      exit_code: 1,
+      stdout: """
+        No cases can be promised from 2027 for an average age of at least 10 years.
+        At 1 case a year, the wine bottled in 2027 would be too young.
+        At 300 cases a year, the wine would be too young in the long run.
+        Waiting until any year up to 2077 would not allow 300 cases a year.
+
+        Yearly transfers in litres, at 300 cases a year
+        Tier          Volume  Evaporates  Gives  Receives
+        2nd criadera   9,000         360  3,285     3,645
+        1st criadera   9,000         315  2,970     3,285
+        Solera         9,000         270  2,700     2,970
+
+        Average age in years at each bottling
+        Year      2nd criadera  1st criadera  Solera (bottled)
+        2027              1.00          3.60              9.75
+        Long run          2.46          5.20              8.23
+
+        Vintage mix in 2027, in percent
+        Vintage  2nd criadera  1st criadera  Solera (bottled)
+        2015                -             -             25.00
+        2018                -             -             75.00
+        2023                -         60.00                 -
+        2024                -         40.00                 -
+        2026           100.00             -                 -
+        Total          100.00        100.00            100.00
+
+        """,
+    }
+  })
+}
+
+test "the line on waiting comes last" with scenarios {
+  options = "--case-litres 1.5 --cases 2100 --orders 2027:10 --from earliest --years 1"
+  with_tool(() => {
+    write_file("a", tawny_reversed())
+    expect run_command("a --age 8 {options}") == CommandResult {
+      exit_code: 1,
+      stdout: """
+        No cases can be promised from 2027 for an average age of at least 8 years.
+        At 1 case a year, the wine bottled in 2027 would be too young.
+        At 2,100 cases a year, the wine would be too young in the long run.
+        With the orders alone, the wine bottled in 2027 would be too young.
+        Check the order of the rows: the youngest tier goes first, but the first tier's wine is older than the last's.
+        Waiting until any year up to 2077 would not allow 2,100 cases a year.
+
+        Yearly transfers in litres, at 2,100 cases a year
+        Tier          Volume  Evaporates  Gives  Receives
+        Solera         9,000         270  3,825     4,095
+        1st criadera   9,000         315  3,510     3,825
+        2nd criadera   9,000         360  3,150     3,510
+
+        Litres received in the years that differ
+        Year  Cases  Solera  1st criadera  2nd criadera
+        2027  2,110   4,110         3,840         3,525
+
+        Average age in years at each bottling
+        Year      Solera  1st criadera  2nd criadera (bottled)
+        2027        9.75          3.60                    1.00
+        Long run    2.19          4.55                    7.11
+
+        Vintage mix in 2027, in percent
+        Vintage  Solera  1st criadera  2nd criadera (bottled)
+        2015      25.00             -                       -
+        2018      75.00             -                       -
+        2023          -         60.00                       -
+        2024          -         40.00                       -
+        2026          -             -                  100.00
+        Total    100.00        100.00                  100.00
+
+        """,
+    }
   })
 }

@@ -20,7 +20,7 @@ code=0
   --from earliest --orders 10050:1000000000000000 > out || code=$?
 [ "$code" -eq 1 ] || { echo "the largest order exited with $code"; exit 1; }
 expect_line '^With the orders alone, the target is met'
-expect_line '^Waiting until any year up to 10050 would not help'
+expect_line '^Waiting until any year up to 10050 would not allow 1,000,000,000,000,000 cases a year'
 
 # Volumes with few common factors make the longest fractions.
 echo "$header" > deep.csv
