@@ -323,6 +323,53 @@ test "a repeated name can't add a line to the message, or control the terminal" 
   })
 }
 
+// The example, with these three cells in a column of notes.
+fn tawny_with_notes(notes: [Str]) -> Text {
+  cells = ["note", notes[0], notes[1], notes[2]]
+  List.filled_by(4, at => "{tawny.lines()[at]},{cells[at]}\n").join("")
+}
+
+test "ditto marks don't swallow a tier" with scenarios {
+  with_tool(() => {
+    expect run_command("- --age 3", input: tawny_with_notes(["oak", `"`, `"`]))
+      == refusal("line 3: each row has to be on one line, so check its quotation marks")
+  })
+}
+
+test "quoted notes on one line are read" with scenarios {
+  with_tool(() => {
+    write_file("a", tawny_with_notes([`"oak, recoopered"`, `""""`, `""""`]))
+    expect run_command("a --age 3 --years 1") == CommandResult {
+      exit_code: 0,
+      stdout: """
+        Promise up to 395 cases a year (3,555 L) from 2027 for an average age of at least 3 years.
+        At 396 cases a year, 2nd criadera would need more than its max_transfer.
+
+        Yearly transfers in litres, at 395 cases a year
+        Tier          Volume  Evaporates  Gives  Receives
+        2nd criadera   9,000         360  4,140     4,500
+        1st criadera   9,000         315  3,825     4,140
+        Solera         9,000         270  3,555     3,825
+
+        Average age in years at each bottling
+        Year      2nd criadera  1st criadera  Solera (bottled)
+        2027              1.00          3.60              9.75
+        Long run          2.00          4.17              6.52
+
+        Vintage mix in 2027, in percent
+        Vintage  2nd criadera  1st criadera  Solera (bottled)
+        2015                -             -             25.00
+        2018                -             -             75.00
+        2023                -         60.00                 -
+        2024                -         40.00                 -
+        2026           100.00             -                 -
+        Total          100.00        100.00            100.00
+
+        """,
+    }
+  })
+}
+
 test "refuses more than 200 years, before it reads the sheet" with scenarios {
   years = each("201", "2040", "99999999999999999999")
   with_tool(() => {
