@@ -230,3 +230,59 @@ test "takes each figure at both of its limits" {
   expect most.max_transfer == 1_000_000_000
   expect least.wine.average_age().exact_text() == "9000"
 }
+
+// What someone might type in a column of notes, with no thought for CSV's quoting.
+table Note | typed: Str {
+  blank    | ""
+  plain    | "oak"
+  quoted   | `"oak, new"`
+  ditto    | `"`
+  opening  | `"oak`
+  closing  | `oak"`
+}
+
+table LineEnd | typed: Str {
+  lf          | "\n"
+  crlf        | "\r\n"
+  cr          | "\r"
+}
+
+data NotedLine { first: Note, is_tier: Bool, last: Note, end: LineEnd }
+type NotedLines = List<NotedLine> where it.size <= 4
+
+test "every line that lists a tier is a tier, if the sheet is accepted" (
+  heading: Note,
+  lines: NotedLines,
+) {
+  var text = "note,{header.trim()},{heading.typed}\n", names = List<Text>()
+  for at, line in lines {
+    cells = if line.is_tier { "T{at},9,0,,2020" } else { ",,,," }
+    text.add("{line.first.typed},{cells},{line.last.typed}{line.end.typed}")
+    if line.is_tier { names.push("T{at}") }
+  }
+
+  sheet = read("{text},Last,9,0,,2020,\n", none) catch _ { return }
+  expect sheet.solera.tiers.map(tier => tier.name) == names + ["Last"]
+}
+
+test "a line break is refused in any cell, on the line where its row begins" {
+  var rows: List<List<Text>> = [
+    ["", "", "", "", "", ""],
+    ["tier", "litres", "evaporation_percent", "max_transfer", "vintages", "note"],
+    ["A", "9", "0", "", "2020", "oak"],
+    ["", "", "", "", "", ""],
+    ["B", "9", "0", "5", "2019:50 2020:50", ""],
+  ]
+  row = each(0..5)
+  column = each(0..6)
+  end = each(LineEnd.all).typed
+  cell = copy rows[row][column]
+  rows[row][column] = each("\"{end}{cell}\"", "\"{cell}{end}\"", "\"{cell}{end}x\"")
+
+  _ = read(rows.map(cells => cells.join(",")).join("\n"), none) catch e {
+    expect "{e}" == "line {row + 1}: each row has to be on one line, so check its quotation marks"
+    return
+  }
+
+  panic("the sheet was accepted")
+}
