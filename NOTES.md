@@ -18,6 +18,7 @@ None.
 9. `--from earliest` never passes over a year that would do.
 10. The cases that the line on pallets promises fill its pallets exactly, and are never more than the
     headline's most.
+11. No row of an accepted sheet is lost inside another row's cell.
 
 ## Other rules
 - The yearly transfers that I enter are `max_transfer`, `--cases` and `--orders`. Every tier is topped
@@ -81,5 +82,7 @@ None.
   Other columns and empty rows are ignored, and a vintage that's named twice has both its shares.
 - Each of the five columns has to be there exactly once, and a row that isn't empty has to have a cell
   for each heading. A row that has only a note in another column isn't empty, so it's refused.
+- A line break (LF or CR) inside any cell is refused, even in a heading, a note or an empty row. The
+  message gives the line where that row begins. A quote that's never closed gets the same message.
 - A vintage that's listed with 0% is ignored, so it can't move the opening year or rule out a
   `--start`.

@@ -286,6 +286,10 @@ fn repeat_refusal(start: Str) -> CommandResult {
   refusal("{start}, but each tier needs one row and its own name")
 }
 
+fn split_refusal(line: Int) -> CommandResult {
+  refusal("line {line}: each row has to be on one line, so check its quotation marks")
+}
+
 test "refuses a tier that's listed twice" with scenarios {
   with_tool(() => {
     expect run_command("- --age 8", input: "{tawny}Solera,9000,3,,2015:25 2018:75\n")
@@ -316,10 +320,12 @@ test "names that aren't UTF-8 are still told apart, and are printed as before" w
 }
 
 test "a repeated name can't add a line to the message, or control the terminal" with scenarios {
-  row = "\"A\u{1b}[2K\nB\",90,0,,2026\n"
+  row = "\"A\u{1b}[2K\u{b}B\",90,0,,2026\n"
   with_tool(() => {
     expect run_command("- --age 1", input: "{header}{row}{row}")
-      == repeat_refusal(`"A\x1b[2K\x0aB" is on lines 2 and 4`)
+      == repeat_refusal(`"A\x1b[2K\x0bB" is on lines 2 and 3`)
+    expect run_command("- --age 1", input: "{header}{row}{row}".replace("\u{b}", "\n"))
+      == split_refusal(2)
   })
 }
 
@@ -331,8 +337,7 @@ fn tawny_with_notes(notes: [Str]) -> Text {
 
 test "ditto marks don't swallow a tier" with scenarios {
   with_tool(() => {
-    expect run_command("- --age 3", input: tawny_with_notes(["oak", `"`, `"`]))
-      == refusal("line 3: each row has to be on one line, so check its quotation marks")
+    expect run_command("- --age 3", input: tawny_with_notes(["oak", `"`, `"`])) == split_refusal(3)
   })
 }
 
@@ -466,9 +471,11 @@ test "there's no forecast if evaporation alone drains a tier" with scenarios {
 
 test "a tier's name can't add a line to the advice, or control the terminal" with scenarios {
   with_tool(() => {
-    run = run_command("- --age 1", input: "{header}\"A\u{1b}[2K\nPromise 900\",90,0,,2026")
-    expect run.exit_code == 0 and not run.stdout.contains("\u{1b}")
+    text = "{header}\"A\u{1b}[2K\u{b}Promise 900\",90,0,,2026"
+    run = run_command("- --age 1", input: text)
+    expect run.exit_code == 0 and not run.stdout.contains("\u{1b}") and not run.stdout.has(0x0b)
     expect run.stdout.lines().count(line => line.starts_with("Promise")) == 1
+    expect run_command("- --age 1", input: text.replace("\u{b}", "\n")) == split_refusal(2)
   })
 }
 

@@ -39,6 +39,7 @@ data Row {
 }
 
 pub table Mistake  | message: Str {
+  split_row        | "each row has to be on one line, so check its quotation marks"
   wrong_cell_count | "the row has to have a cell for each heading"
   no_name          | "the tier needs a name"
   bad_litres       | "litres has to be from 0.01 to 1000000000, with at most two decimals"
@@ -164,11 +165,27 @@ fn read_cells(text: Str) -> List<Cells> {
 
 // A spreadsheet often saves its empty rows as commas.
 fn next_filled_row(edit reader: csv.Reader) -> Bool {
-  while reader.next() {
+  while next_row(edit reader) {
     if not reader.row.all(cell => cell.is_blank()) { return true }
   }
 
   false
+}
+
+// CSV lets a quoted cell run over several lines, so a stray quote would swallow the rows below it.
+fn next_row(edit reader: csv.Reader) -> Bool {
+  has_row = reader.next() catch e {
+    // The reader only notices such a quote further down, or at the end of the file.
+    is_split = e.line > reader.line or e.kind == :unclosed_quote
+    if is_split { fail Problem.on_line(reader.line, :split_row) }
+    fail e
+  }
+
+  if has_row and reader.row.any(cell => cell.has('\n') or cell.has('\r')) {
+    fail Problem.on_line(reader.line, :split_row)
+  }
+
+  has_row
 }
 
 fn position(column: Column, headings: [Text]) -> Size {

@@ -109,8 +109,8 @@ test "the first repeat is the one whose second row comes first" {
     == Repeat { name: "B", first_line: 3, second_line: 4 }
 }
 
-test "a repeat's lines are the file's, even after a cell that has two" {
-  expect repeat_among(["\"A\nB\"", "C", "C"]) == Repeat { name: "C", first_line: 4, second_line: 5 }
+test "a repeat's lines are the file's, even after an empty one" {
+  expect repeat_among(["\nA", "C", "C"]) == Repeat { name: "C", first_line: 4, second_line: 5 }
 }
 
 test "any other mistake is reported before a repeat" {
@@ -285,4 +285,17 @@ test "a line break is refused in any cell, on the line where its row begins" {
   }
 
   panic("the sheet was accepted")
+}
+
+test "a stray quote is refused on its own row, whatever follows it" {
+  below = each("", "B,9,0,,2020\n", "\"B\",9,0,,2020\n", "B\",9,0,,2020\n", "B\"\n")
+  expect mistake_in("A,9,0,,\"2020\n{below}") == :split_row
+}
+
+test "a misplaced quote within one line keeps its own message" {
+  expect read("{header}A\",9,0,,2020\n", none) fails csv.ParseError { line: 2, kind: :bare_quote }
+  expect read("{header}\"A\"x,9,0,,2020\n", none) fails csv.ParseError {
+    line: 2,
+    kind: :text_after_quote,
+  }
 }
