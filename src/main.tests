@@ -319,6 +319,16 @@ test "names that aren't UTF-8 are still told apart, and are printed as before" w
   })
 }
 
+const no_break_space = [u8(0xa0)]  // in Windows-1252
+
+test "a no-break space in Windows-1252 doesn't hide a repeated tier" with scenarios {
+  name = each(concat(["Solera", no_break_space]), concat([no_break_space, "Solera"]))
+  with_tool(() => {
+    write_file("a", concat([tawny, name, ",9000,3,,2015:25 2018:75\n"]))
+    expect run_command("a --age 8") == repeat_refusal(`"Solera" is on lines 4 and 5`)
+  })
+}
+
 test "a repeated name can't add a line to the message, or control the terminal" with scenarios {
   row = "\"A\u{1b}[2K\u{b}B\",90,0,,2026\n"
   with_tool(() => {
