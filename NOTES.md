@@ -12,7 +12,7 @@ None.
 4. I couldn't promise more whole cases than it recommends.
 5. The wine is never younger than the age that I'm shown.
 6. Every count that it offers is safe, so "up to N cases" means that any smaller number is safe too.
-7. No two tiers in an accepted sheet have the same name.
+7. No two tiers in an accepted sheet have the same name, in UTF-8 or Windows-1252.
 8. The year in the headline is the promise's first year. The judging and the forecast begin in the
    opening year, which is the same year unless `--from` moves the promise.
 9. `--from earliest` never passes over a year that would do.
@@ -51,6 +51,8 @@ None.
 - Names are the same if they differ only in spaces at their ends (no-break spaces too), or in capitals
   from A to Z. Spaces inside a name count, and so do accents, even in a file that isn't UTF-8, where
   they're all printed as the same mark.
+- A file doesn't say what its encoding is, so names are the same if they are in either UTF-8 or
+  Windows-1252. So in Windows-1252, "Â" and a no-break space count as one space, as they are in UTF-8.
 - A sheet that repeats a name is refused. The message is for the first row that repeats one, and gives
   the name as it was first written and both lines. Any other mistake in the sheet is reported first.
 - The target is for the bottled wine, from the very first bottling, and a tie meets it. If the wine

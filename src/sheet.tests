@@ -116,15 +116,15 @@ fn signs() -> List<u8> {
   List.filled_by(128, at => u8(128 + at)).filter(byte => byte != 0xa0)
 }
 
-fn windows_spaces() -> List<List<u8>> {
+fn runs_of_spaces() -> List<List<u8>> {
   [[], [0xa0], [0xa0, 0xa0], [0xa0, ' ', 0xa0], [0x0b, 0xa0, '\t']]
 }
 
 // Some signs make a UTF-8 character along with the no-break spaces after them.
 test "in Windows-1252, no spaces at a name's ends hide a repeat, whatever they're next to" {
   for sign in signs() {
-    for first in windows_spaces() {
-      for second in windows_spaces() {
+    for first in runs_of_spaces() {
+      for second in runs_of_spaces() {
         expect lines_of_repeat([concat(["ros", [sign], first]), concat(["ROS", [sign], second])])
           == (2, 3)
         expect lines_of_repeat([concat([first, [sign], "ros"]), concat([second, [sign], "ROS"])])
@@ -135,7 +135,7 @@ test "in Windows-1252, no spaces at a name's ends hide a repeat, whatever they'r
 }
 
 test "in Windows-1252, each sign and each space inside a name makes another name" {
-  spaces = each(windows_spaces())
+  spaces = each(runs_of_spaces())
   names = signs().flat_map(sign => [concat(["A", [sign], spaces]), concat([spaces, [sign], "A"])])
   expect lines_of_repeat(names + [concat(["A A"]), concat(["A", [u8(0xa0)], "A"])]) is none
 }
