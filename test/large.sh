@@ -57,6 +57,13 @@ code=0
 [ "$code" -eq 2 ] || { echo "a repeated name exited with $code"; exit 1; }
 expect_line '^solera: "Barrel 1" is on lines 2 and 100002,'
 
+# Two ditto marks, with all those barrels between them.
+{ echo "$header,note"; echo 'A,9,0,,2026,"'; sed 1d barrels.csv; echo 'B,9,0,,2020,"'; } > dittos.csv
+code=0
+"$PROGRAM" dittos.csv --age 8 2> out || code=$?
+[ "$code" -eq 2 ] || { echo "a row of many lines exited with $code"; exit 1; }
+expect_line '^solera: line 2: each row has to be on one line'
+
 # Advice that couldn't be written mustn't exit as if it had been.
 if [ -w /dev/full ]; then
   code=0
