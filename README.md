@@ -13,12 +13,23 @@ examples/cape-tawny.csv does:
     1st criadera,9000,3.5,,2023:60 2024:40
     Solera,9000,3,,2015:25 2018:75
 
-- `tier` is its name. Each tier needs one row, however many barrels it has, and its own name. Spaces at
-  the ends and capitals from A to Z don't make a name different, and a sheet that repeats one is refused.
+- `tier` is its name. Each tier needs one row, however many barrels it has, and its own name. A sheet that
+  repeats one is refused, in UTF-8 or Windows-1252. Spaces at the ends, even no-break ones, and capitals
+  from A to Z don't make a name different. Accents do, and so do other invisible marks, such as a
+  zero-width space, and another way of encoding the same accent.
 - `litres` is the tier's volume when full, and `evaporation_percent` is how much of it is lost a year.
+  Evaporation of 4% is written `4`, and not `0.04`.
 - `max_transfer` is the most litres that may be moved into the tier in a year, or blank for no limit.
   For the youngest tier, that's the new wine available.
 - `vintages` is what the tier holds now: one year, or several with their percentages.
+
+**Every row that isn't empty is a tier of one solera,** even if it's commented out, or is one vat of
+several, or follows a gap. So delete a row that you don't want, add a tier's vats together, and give each
+solera its own sheet.
+
+**Each row has to be on one line.** A sheet with a line break inside any cell is refused, even in a heading
+or a note, and the message gives the line where that row begins. Look there for a stray quotation mark,
+such as a ditto mark, which would swallow the rows below it. Quoted cells on one line are fine.
 
 Then choose an age:
 
@@ -30,6 +41,11 @@ Then choose an age:
 **opening year**: your `--start`, which is optional, or else the year after the newest vintage. The
 program doesn't look at today's date, so the same input always gives the same answer. But a mistyped
 vintage or an old sheet moves that year, and the promise with it.
+
+If the first tier's exact average age in the opening year is greater than the last's, the advice warns you.
+It's only a warning, and the sheet is still judged as listed:
+
+    Check the order of the rows: the youngest tier goes first, but the first tier's wine is older than the last's.
 
 "Up to" means that every smaller number of cases is safe too. Rarely, one isn't: old wine in an early
 tier can evaporate before a small draw has moved it along. Then it says "Promise 13 to 14 cases" or
@@ -59,9 +75,15 @@ At `--age 10` the example can promise nothing from 2027. **`--from`** lets it re
 
     $ tmp/main examples/cape-tawny.csv --age 10 --from 2028
     Promise up to 186 cases a year (1,674 L) from 2028 for an average age of at least 10 years.
+    At 187 cases a year, the wine bottled in 2031 would be too young.
+    This takes the sheet to be the cellar in 2027, with nothing bottled before 2028.
 
 A year with nothing to bottle rests. Its evaporation is still made up through the tiers, within their
 limits, but the age target doesn't apply.
+
+**Check the years in that last line.** It's there whenever the promise begins after the opening year, even
+if nothing is offered. It says "only the orders" for "nothing" if any order comes before the promise. If
+you've bottled other wine since the opening year, the offer may be too high, so bring the sheet up to date.
 
 **`--start` is no way to wait.** It takes the tiers to be just as listed in that year, so it skips the
 topping up with young wine before it. At `--age 12`, `--start 2030` offers 187 cases, but a cellar that
@@ -70,7 +92,10 @@ sheet describes.
 
 **`--from earliest`** takes the first year from which your `--cases`, or else any count, can be promised,
 and answers as if you'd typed that year. A later year isn't always safer. If no year will do, it answers
-for the opening year, and says that waiting would not help.
+for the opening year, and says that waiting would not help. With `--cases`, it names your count instead,
+since a smaller one may still be worth waiting for:
+
+    Waiting until any year up to 2077 would not allow 300 cases a year.
 
 **`--orders`** lists whole cases that you've signed for, in any order, with spaces between. A year that's
 named twice has both, and a year can have up to a billion litres. Orders are bottled on top of the
@@ -80,6 +105,8 @@ promise, and have to meet the target too. One more line judges bottling only the
     Promise up to 95 cases a year (855 L) from 2027 for an average age of at least 8 years.
     At 96 cases a year, 2nd criadera would need more than its max_transfer in 2029.
     With the orders alone, the target is met.
+
+Any "Check the order", "This takes" and "Waiting" lines come last in the advice, in that order.
 
 The years in both options run from the opening year to 50 years after it.
 
@@ -131,9 +158,9 @@ The input:
 - **The tiers are what the cells say.** If a sheet is accepted, each row becomes one tier, in order,
   with that name, volume, evaporation, limit and share of each vintage, and nothing is rounded. The
   opening year is your `--start`, or else the year after the newest wine that a tier holds.
-- **No two tiers in an accepted sheet have the same name,** even if spaces at the ends and capitals
-  from A to Z are ignored. If a sheet is refused for a repeat, the two rows do share that name, and
-  it's the first repeat.
+- **No two tiers in an accepted sheet have the same name,** in UTF-8 or Windows-1252, even if spaces at
+  the ends and capitals from A to Z are ignored. If a sheet is refused for a repeat, the two rows do share
+  that name in one of those encodings, and it's the first repeat.
 - **The promise's first year and the orders are what the options say.** If they're accepted, no order is
   dropped, made up or moved, and every year is an allowed one. That a malformed order, such as
   `2027:1,000`, is refused rather than skipped is only tested.
@@ -146,6 +173,9 @@ The advice:
 - **You couldn't promise more than is offered,** or the number just below the offer. If nothing is
   offered, nothing can be promised.
 - **The headline names the promise's first year,** and says "up to" only if the offer starts at one case.
+- **The advice has the "This takes" line if the promise begins after the opening year,** and the "Check the
+  order" line if the first tier's exact average age is greater than the last's. Their wording, their place,
+  and that they're left out otherwise, are only tested.
 - **`--from earliest` takes the first year that will do.** If it finds none, no allowed year will do.
 - **The pallets offered are exactly full, and their cases can be promised.** They're the most cases
   offered, rounded down to whole pallets. That offer is withheld only if it would be no pallets, or a
@@ -183,6 +213,8 @@ These are only tested:
   the CSV, numbering its lines and finding its columns, and that good input is accepted at all.
   Generated sheets are read back, with their columns in any order, and give the same tiers however their
   vintages are listed.
+- **That no row is lost inside another row's cell.** Line breaks are tried in every cell of a sheet, and
+  generated sheets have stray quotation marks in their notes.
 - **After the figures:** that the printed text shows the proved figures and reasons, each in the right
   sentence, row and column with the right year and in order, how litres, counts and percentages are
   written, and reducing `--exact` fractions to lowest terms. On generated sheets, every figure in the
