@@ -198,8 +198,6 @@ fn a_year_later(
   new_wine = blends[0].new_wine()
   var later = List<Blend>()
   for at, blend in blends {
-    invariant later.size == at
-
     // The tiers that are done have next year's vintages and ages.
     invariant every i in 0..at { is_blend_in(later[i], solera, schedule, draw, year + 1, i) }
 

@@ -86,6 +86,7 @@ pub fn read(text: Str, chosen_start: Year?) -> Sheet {
   written = read_cells(text)
   var rows = List<Row>()
   for at, cells in written {
+    // Each row so far says what its cells do.
     invariant rows.size == at and every i in 0..at { is_row_of(rows[i], written[i]) }
 
     row = read_row(cells) catch mistake { fail Problem.on_line(cells.line, mistake) }
