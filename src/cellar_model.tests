@@ -1,6 +1,7 @@
 // A slow, exact cellar that pours litres, to compare the command's tables with. It's written from
 // README.md, and shares no code with the program.
 import big { Integer }
+import ./sample_sheets { header }
 
 // In lowest terms, with a positive denominator.
 pub data Ratio { top: Integer, bottom: Integer }
@@ -60,7 +61,7 @@ pub type Share = Int where 0 <= it <= 10_000
 pub type Stack = List<Barrels> where 1 <= it.size <= 4
 
 pub fn sheet_for(stack: Stack) -> Text {
-  var text = "tier,litres,evaporation_percent,max_transfer,vintages\n"
+  var text: Text = header
   for at, tier in stack {
     mix = "{tier.first}:{two_places(tier.share)} {tier.second}:{two_places(10_000 - tier.share)}"
     text.add("T{at},{two_places(tier.volume)},{two_places(tier.evaporation)},,{mix}\n")

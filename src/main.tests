@@ -1,10 +1,11 @@
 // These tests run the real main on a simulated machine.
 import server/scenarios { CommandResult, run_command, write_file }
 import ./solera
+import ./sample_sheets {
+  gap_below_five, gap_below_thirteen, halves, header, late_dip, sealed_tank, small_keg, tawny,
+  tawny_reversed,
+}
 import ./cellar_model { Cask, Ratio, Stack, after_a_year, filled, ratio, sheet_for, two_places }
-
-const tawny: Str = embed "../examples/cape-tawny.csv"
-const header = "tier,litres,evaporation_percent,max_transfer,vintages\n"
 
 const upside_down = "Check the order of the rows: the youngest tier goes first, but the first tier's wine is older than the last's."
 
@@ -86,11 +87,9 @@ test "gives a verdict once, even if she asks about the count that it explains" w
   })
 }
 
-// A loses its old wine quickly, so a middling draw doesn't move enough of it into B before B's
-// young wine is bottled. The smallest draws are safe again.
 test "doesn't say \"up to\" if a smaller count would miss the target" with scenarios {
   with_tool(() => {
-    write_file("a", "{header}A,900,80,,1727\nB,900,0,,2026\nC,90,0,,1927")
+    write_file("a", gap_below_five)
     expect advice_for("a --age 22 --cases 2")
       == (
         0,
@@ -103,7 +102,7 @@ test "doesn't say \"up to\" if a smaller count would miss the target" with scena
           """,
       )
 
-    write_file("b", "{header}A,9000,80,,1726\nB,4500,0,,2006\nC,180,10,,1826")
+    write_file("b", gap_below_thirteen)
     expect advice_for("b --age 33 --start 2026 --cases 12")
       == (
         1,
@@ -160,7 +159,7 @@ test "the example's headline and tables start in the same year" with scenarios {
 
 test "an exact offer's headline and tables start in the same year" with scenarios {
   with_tool(() => {
-    write_file("a", "{header}A,900,80,,1727\nB,900,0,,2026\nC,90,0,,1927\n")
+    write_file("a", gap_below_five)
     expect run_command("a --age 22 --years 1") == CommandResult {
       exit_code: 0,
       stdout: """
@@ -409,9 +408,6 @@ test "takes 200 years, as the help says" with scenarios {
   })
 }
 
-// Two tiers that are half replaced each year, so the figures can be checked by hand.
-const halves = "{header}Young,180,0,,2026\nOld,180,5,,2024\n"
-
 test "prints the transfers and the ages" with scenarios {
   with_tool(() => {
     expect run_command("- --age 3 --years 3", input: halves).stdout.starts_with("""
@@ -439,12 +435,6 @@ test "a short forecast doesn't hide a later dip" with scenarios {
   })
 }
 
-// At 33 cases a year these settle above 90 years, but only after a long, slow dip below it. The
-// older the wine that C starts with, the later that comes.
-fn late_dip(vintage: Int) -> Text {
-  "{header}A,9000,0,,2026\nB,9000,0,,1926\nC,9000,0,,{vintage}"
-}
-
 test "judges 100 years, or all the printed years if there are more" with scenarios {
   (vintage, years, most, reason) = each(
     (1933, 15, 32, "the wine bottled in 2126 would be too young"),  // the 100th bottling
@@ -463,16 +453,16 @@ test "judges 100 years, or all the printed years if there are more" with scenari
 
 test "a sealed tier that isn't bottled keeps aging" with scenarios {
   with_tool(() => {
-    run = run_command("- --age 9", input: "{header}Tank,900,0,,2026")
+    run = run_command("- --age 9", input: sealed_tank)
     expect run.exit_code == 1 and run.stdout.contains("Long run     keeps aging\n")
-    exact = run_command("- --age 9 --exact", input: "{header}Tank,900,0,,2026")
+    exact = run_command("- --age 9 --exact", input: sealed_tank)
     expect exact.stdout.ends_with("Tank  average age   15\nTank  long-run age  keeps aging\n")
   })
 }
 
 test "there's no forecast if evaporation alone drains a tier" with scenarios {
   with_tool(() => {
-    run = run_command("- --age 1", input: "{header}Keg,10,0,,2026\nVat,900,2,,2020")
+    run = run_command("- --age 1", input: small_keg)
     expect run.exit_code == 1
     expect run.stdout.lines()[1..]
       == ["At 1 case a year, Keg would have to give more than it holds."]
@@ -892,7 +882,7 @@ test "the orders alone are judged from the opening year through the last one" wi
     ("leaky --age 1 --orders 2030:1", 1, "Keg would have to give more than it holds in 2027"),
   )
   with_tool(() => {
-    write_file("leaky", "{header}Keg,10,0,,2026\nVat,900,2,,2020")
+    write_file("leaky", small_keg)
     (code, text) = advice_for(options)
     rest = if options.contains("--from 2030") {
       "\nThis takes the sheet to be the cellar in 2027, with only the orders bottled before 2030."
@@ -1099,7 +1089,7 @@ test "answers for the opening year if waiting wouldn't help" with scenarios {
 
 test "the earliest year can be the opening year" with scenarios {
   with_tool(() => {
-    write_file("a", "{header}A,900,80,,1727\nB,900,0,,2026\nC,90,0,,1927\n")
+    write_file("a", gap_below_five)
     expect run_command("a --age 22 --from earliest --cases 5 --years 1") == CommandResult {
       exit_code: 0,
       stdout: """
@@ -1134,7 +1124,7 @@ test "the earliest year can be the opening year" with scenarios {
 
 test "a later year isn't always safer" with scenarios {
   with_tool(() => {
-    write_file("a", "{header}A,900,80,,1727\nB,900,0,,2026\nC,90,0,,1927\n")
+    write_file("a", gap_below_five)
     expect run_command("a --age 22 --cases 5 --from 2027").exit_code == 0
     expect run_command("a --age 22 --cases 5 --from 2028").exit_code == 1
   })
@@ -1143,7 +1133,7 @@ test "a later year isn't always safer" with scenarios {
 test "the earliest year can be the last allowed, and no later" with scenarios {
   (cases, outcome) = each(("", "help"), (" --cases 1", "allow 1 case a year"))
   with_tool(() => {
-    write_file("tank", "{header}Tank,900,0,,2026")
+    write_file("tank", sealed_tank)
     last = run_command("tank --age 51 --from earliest{cases}")
     expect last.exit_code == 0 and last == run_command("tank --age 51 --from 2077{cases}")
     opening = advice_for("tank --age 51.01{cases}").1
@@ -1495,7 +1485,6 @@ test "the help explains --pallet" with scenarios {
   })
 }
 
-// Only 1 to 7 cases, 13 and 14 are old enough.
 test "doesn't round down to pallets whose wine would be too young" with scenarios {
   (size, offered, cases) = each(
     (6, "there is no offer", 14),
@@ -1504,7 +1493,7 @@ test "doesn't round down to pallets whose wine would be too young" with scenario
     (13, "promise 1 pallet a year (13 cases)", 13),
   )
   with_tool(() => {
-    write_file("b", "{header}A,9000,80,,1726\nB,4500,0,,2006\nC,180,10,,1826")
+    write_file("b", gap_below_thirteen)
     run = run_command("b --age 33 --start 2026 --pallet {size}")
     expect run.exit_code == 0 and run.stdout.starts_with("Promise 13 to 14 cases ")
     expect run.stdout.lines()[1] == "In whole pallets of {size} cases, {offered}."
@@ -1644,9 +1633,6 @@ test "a later promise always says what's bottled before it" (sales: Sales, age: 
   })
 }
 
-// The example, with its rows oldest first.
-fn tawny_reversed() -> Text { "{header}{tawny.lines()[1..].reversed().join("\n")}\n" }
-
 test "warns of a sheet that's upside down, and judges it as listed" with scenarios {
   with_tool(() => {
     write_file("a", tawny_reversed())
@@ -1655,7 +1641,7 @@ test "warns of a sheet that's upside down, and judges it as listed" with scenari
       stdout: """
         Promise up to 303 cases a year (2,727 L) from 2034 for an average age of at least 8 years.
         At 304 cases a year, the wine would be too young in the long run.
-        Check the order of the rows: the youngest tier goes first, but the first tier's wine is older than the last's.
+        {upside_down}
         This takes the sheet to be the cellar in 2027, with nothing bottled before 2034.
 
         Yearly transfers in litres, at 303 cases a year
@@ -1704,7 +1690,7 @@ test "the warnings follow the line on the orders alone" with scenarios {
           In whole pallets of 56 cases, promise 5 pallets a year (280 cases).
           At 311 cases a year, the wine would be too young in the long run.
           With the orders alone, the target is met.
-          Check the order of the rows: the youngest tier goes first, but the first tier's wine is older than the last's.
+          {upside_down}
           This takes the sheet to be the cellar in 2025, with nothing bottled before 2027.
 
           Yearly transfers in litres, at 280 cases a year
@@ -1836,7 +1822,7 @@ test "the line on waiting comes last" with scenarios {
         At 1 case a year, the wine bottled in 2027 would be too young.
         At 2,100 cases a year, the wine would be too young in the long run.
         With the orders alone, the wine bottled in 2027 would be too young.
-        Check the order of the rows: the youngest tier goes first, but the first tier's wine is older than the last's.
+        {upside_down}
         Waiting until any year up to 2077 would not allow 2,100 cases a year.
 
         Yearly transfers in litres, at 2,100 cases a year

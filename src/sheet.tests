@@ -1,8 +1,7 @@
 import random
 import system
 import ./cellar_model { two_places }
-
-const header = "tier,litres,evaporation_percent,max_transfer,vintages\n"
+import ./sample_sheets { header }
 
 test "reads tiers, and starts in the year after the newest vintage" {
   sheet = read("{header}Young,225.55,3.33,80.5,2026\nOld,900,2%,,2017:25 2021:75%\n", none)
