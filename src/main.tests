@@ -1,22 +1,27 @@
 // These tests run the real main on a simulated machine.
 import server/scenarios { CommandResult, run_command, write_file }
-import ./solera
+import ./cellar_model { Cask, Ratio, Stack, after_a_year, filled, ratio, sheet_for, two_places }
 import ./sample_sheets {
   gap_below_five, gap_below_thirteen, halves, header, late_dip, sealed_tank, small_keg, tawny,
   tawny_reversed,
 }
-import ./cellar_model { Cask, Ratio, Stack, after_a_year, filled, ratio, sheet_for, two_places }
+import ./solera
 
-const upside_down = "Check the order of the rows: the youngest tier goes first, but the first tier's wine is older than the last's."
-
-fn with_tool(scene: fn()) {
+// Runs the scene on a machine that has the example in the file "tawny".
+pub fn with_tool(scene: fn()) {
   scenarios.run(main, autostart: false, files: [("tawny", tawny)], scene)
 }
 
+pub const upside_down = "Check the order of the rows: the youngest tier goes first, but the first tier's wine is older than the last's."
+
 // The exit code, and the lines before the first blank one.
-fn advice_for(arguments: Str) -> (Int, Text) {
+pub fn advice_for(arguments: Str) -> (Int, Text) {
   run = run_command(arguments)
   (run.exit_code, run.stdout.cut_text("\n\n").0.trim())
+}
+
+pub fn refusal(message: Str) -> CommandResult {
+  CommandResult { exit_code: 2, stderr: "solera: {message}\n" }
 }
 
 test "says how much can be promised, and why no more" with scenarios {
@@ -255,159 +260,6 @@ test "the headline gives her own start, even if nothing can be promised" with sc
   })
 }
 
-fn refusal(message: Str) -> CommandResult {
-  CommandResult { exit_code: 2, stderr: "solera: {message}\n" }
-}
-
-test "refuses bad input" with scenarios {
-  with_tool(() => {
-    expect run_command("x --age 8") == refusal(`"x": no such file or folder`)
-    expect run_command("tawny") == refusal("--age is needed (see --help)")
-    expect run_command("tawny --age -1") == refusal("--age: can't be negative (see --help)")
-    expect run_command("tawny --age 8.001").exit_code == 2
-    expect run_command("tawny --age 8 --years 0")
-      == refusal("--years: has to be at least 1 (see --help)")
-    expect run_command("tawny --age 8 --cases 0")
-      == refusal("--cases: has to be at least 1 (see --help)")
-    expect run_command("tawny --age 8 --case-litres 0")
-      == refusal("--case-litres: has to be above 0, and at most 1000000000 (see --help)")
-    expect run_command("- --age 8", input: "tier;litres\nA;9")
-      == refusal("there has to be exactly one column called tier")
-    expect run_command("tawny --age 8 --cases {Int.max_value()}")
-      == refusal("--cases is more than any tier can hold (see --help)")
-    expect run_command("- --age 8", input: header) == refusal("there are no tiers")
-    expect run_command("- --age 8", input: "{header}A,9,2,,2020:99")
-      == refusal("line 2: the vintages' percentages have to add up to exactly 100")
-  })
-}
-
-fn repeat_refusal(start: Str) -> CommandResult {
-  refusal("{start}, but each tier needs one row and its own name")
-}
-
-fn split_refusal(line: Int) -> CommandResult {
-  refusal("line {line}: each row has to be on one line, so check its quotation marks")
-}
-
-test "refuses a tier that's listed twice" with scenarios {
-  with_tool(() => {
-    expect run_command("- --age 8", input: "{tawny}Solera,9000,3,,2015:25 2018:75\n")
-      == repeat_refusal(`"Solera" is on lines 4 and 5`)
-
-    rows = "Criadera,4500,4,,2026\nSobretabla,9000,3.5,,2023\n\n CRIADERA ,9000,3,,2018\n"
-    expect run_command("- --age 5", input: "{header}{rows}")
-      == repeat_refusal(`"Criadera" is on lines 2 and 5`)
-  })
-}
-
-// These are "Vat ½" and "Vat ¼", as a spreadsheet saves them in Windows-1252.
-test "names that aren't UTF-8 are still told apart, and are printed as before" with scenarios {
-  half = concat(["Vat ", [u8(0xbd)], ",900,2,,2026\n"])
-  quarter = concat(["Vat ", [u8(0xbc)], ",900,2,,2020\n"])
-  with_tool(() => {
-    write_file("a", concat([header, half, quarter]))
-    run = run_command("a --age 1 --years 1")
-    expect run.exit_code == 0
-    expect run.stdout.contains(", Vat \u{fffd} would have to give more than it holds.\n")
-    expect run.stdout.contains("\nVat \u{fffd}     900  ")
-    expect run.stdout.contains("\nYear      Vat \u{fffd}  Vat \u{fffd} (bottled)\n")
-    expect run_command("a --age 1 --exact").stdout.contains("\nVat \u{fffd}  average age ")
-
-    write_file("a", concat([header, half, quarter, half]))
-    expect run_command("a --age 1") == repeat_refusal(`"Vat \x{bd}" is on lines 2 and 4`)
-  })
-}
-
-const no_break_space = [u8(0xa0)]  // in Windows-1252
-
-test "a no-break space in Windows-1252 doesn't hide a repeated tier" with scenarios {
-  name = each(concat(["Solera", no_break_space]), concat([no_break_space, "Solera"]))
-  with_tool(() => {
-    write_file("a", concat([tawny, name, ",9000,3,,2015:25 2018:75\n"]))
-    expect run_command("a --age 8") == repeat_refusal(`"Solera" is on lines 4 and 5`)
-  })
-}
-
-test "a repeated name can't add a line to the message, or control the terminal" with scenarios {
-  row = "\"A\u{1b}[2K\u{b}B\",90,0,,2026\n"
-  with_tool(() => {
-    expect run_command("- --age 1", input: "{header}{row}{row}")
-      == repeat_refusal(`"A\x1b[2K\x0bB" is on lines 2 and 3`)
-    expect run_command("- --age 1", input: "{header}{row}{row}".replace("\u{b}", "\n"))
-      == split_refusal(2)
-  })
-}
-
-// The example, with these three cells in a column of notes.
-fn tawny_with_notes(notes: [Str]) -> Text {
-  cells = ["note", notes[0], notes[1], notes[2]]
-  List.filled_by(4, at => "{tawny.lines()[at]},{cells[at]}\n").join("")
-}
-
-test "ditto marks don't swallow a tier" with scenarios {
-  with_tool(() => {
-    expect run_command("- --age 3", input: tawny_with_notes(["oak", `"`, `"`])) == split_refusal(3)
-  })
-}
-
-test "quoted notes on one line are read" with scenarios {
-  with_tool(() => {
-    write_file("a", tawny_with_notes([`"oak, recoopered"`, `""""`, `""""`]))
-    expect run_command("a --age 3 --years 1") == CommandResult {
-      exit_code: 0,
-      stdout: """
-        Promise up to 395 cases a year (3,555 L) from 2027 for an average age of at least 3 years.
-        At 396 cases a year, 2nd criadera would need more than its max_transfer.
-
-        Yearly transfers in litres, at 395 cases a year
-        Tier          Volume  Evaporates  Gives  Receives
-        2nd criadera   9,000         360  4,140     4,500
-        1st criadera   9,000         315  3,825     4,140
-        Solera         9,000         270  3,555     3,825
-
-        Average age in years at each bottling
-        Year      2nd criadera  1st criadera  Solera (bottled)
-        2027              1.00          3.60              9.75
-        Long run          2.00          4.17              6.52
-
-        Vintage mix in 2027, in percent
-        Vintage  2nd criadera  1st criadera  Solera (bottled)
-        2015                -             -             25.00
-        2018                -             -             75.00
-        2023                -         60.00                 -
-        2024                -         40.00                 -
-        2026           100.00             -                 -
-        Total          100.00        100.00            100.00
-
-        """,
-    }
-  })
-}
-
-test "refuses more than 200 years, before it reads the sheet" with scenarios {
-  years = each("201", "2040", "99999999999999999999")
-  with_tool(() => {
-    for file in ["tawny", "missing"] {
-      expect run_command("{file} --age 8 --years {years}") == refusal(
-        "--years: has to be from 1 to 200, as it's a number of years and not a year (see --help)"
-      )
-    }
-  })
-}
-
-test "takes 200 years, as the help says" with scenarios {
-  with_tool(() => {
-    expect run_command("--help").stdout.contains("how many years to print, from 1 to 200")
-    run = run_command("tawny --age 8 --years 200 --cases 500")
-    expect run.exit_code == 1 and run.stdout == """
-      Promise up to 266 cases a year (2,394 L) from 2027 for an average age of at least 8 years.
-      At 267 cases a year, the wine bottled in 2031 would be too young.
-      At 500 cases a year, 2nd criadera would need more than its max_transfer.
-
-      """
-  })
-}
-
 test "prints the transfers and the ages" with scenarios {
   with_tool(() => {
     expect run_command("- --age 3 --years 3", input: halves).stdout.starts_with("""
@@ -466,16 +318,6 @@ test "there's no forecast if evaporation alone drains a tier" with scenarios {
     expect run.exit_code == 1
     expect run.stdout.lines()[1..]
       == ["At 1 case a year, Keg would have to give more than it holds."]
-  })
-}
-
-test "a tier's name can't add a line to the advice, or control the terminal" with scenarios {
-  with_tool(() => {
-    text = "{header}\"A\u{1b}[2K\u{b}Promise 900\",90,0,,2026"
-    run = run_command("- --age 1", input: text)
-    expect run.exit_code == 0 and not run.stdout.contains("\u{1b}") and not run.stdout.has(0x0b)
-    expect run.stdout.lines().count(line => line.starts_with("Promise")) == 1
-    expect run_command("- --age 1", input: text.replace("\u{b}", "\n")) == split_refusal(2)
   })
 }
 
@@ -766,19 +608,6 @@ test "a year's rest makes a promise possible, and --start is no rest" with scena
   })
 }
 
-test "--from runs from the opening year to 50 years after it" with scenarios {
-  with_tool(() => {
-    for year in ["2026", "2078", "30", "-1", "99999999999999999999", "soon", "''"] {
-      expect run_command("tawny --age 8 --from {year}")
-        == refusal("--from has to be a year from 2027 to 2077, or earliest")
-    }
-
-    expect run_command("tawny --age 8 --start 2030 --from 2029")
-      == refusal("--from has to be a year from 2030 to 2080, or earliest")
-    expect advice_for("tawny --age 8 --start 2030 --from 2080").1.contains(" from 2080 for ")
-  })
-}
-
 test "a rest doesn't differ from a yearly count of 0" with scenarios {
   with_tool(() => {
     run = run_command("tawny --age 40 --from 2030")
@@ -906,46 +735,6 @@ test "a second --orders adds to the first" with scenarios {
   with_tool(() => {
     run = run_command("tawny --age 8 --orders 2029:100 --orders 2029:200")
     expect run.exit_code == 0 and run == run_command("tawny --age 8 --orders 2029:300")
-  })
-}
-
-test "refuses an order outside the allowed years" with scenarios {
-  with_tool(() => {
-    for word in ["2026:10", "2078:10", "27:10", "99999999999999999999:10", ":10"] {
-      expect run_command("tawny --age 8 --orders '2029:10 {word}'")
-        == refusal("--orders: \"{word}\" has to be for a year from 2027 to 2077")
-    }
-  })
-}
-
-test "refuses an empty or malformed list of orders" with scenarios {
-  form = "a year and a whole number of cases, at least 1, such as 2027:150"
-  with_tool(() => {
-    for list in ["''", "'  '", "2027:1 --orders ''"] {
-      expect run_command("tawny --age 8 --orders {list}")
-        == refusal("--orders is empty, but needs {form}")
-    }
-
-    for word in ["2027", "2027:", "2027:0", "2027:-5", "2027:1.5", "2027:1:2", "2027:1,2028:1"] {
-      expect run_command("tawny --age 8 --orders '2027:9 {word}'")
-        == refusal("--orders: \"{word}\" has to be {form}")
-    }
-  })
-}
-
-test "a year's orders can reach a billion litres, and not pass it" with scenarios {
-  command = "tawny --age 8 --case-litres 10 --orders"
-  with_tool(() => {
-    expect run_command("{command} '2028:99999999 2029:100000000 2028:1'").exit_code == 1
-    for list in [
-      "2028:100000001",
-      "2028:100000000 2028:1",
-      "2028:1 2028:{Int.max_value()}",
-      "2028:99999999999999999999",
-    ] {
-      expect run_command("{command} '{list}'")
-        == refusal("--orders: over a billion litres are ordered in 2028")
-    }
   })
 }
 
@@ -1139,15 +928,6 @@ test "the earliest year can be the last allowed, and no later" with scenarios {
     opening = advice_for("tank --age 51.01{cases}").1
     expect advice_for("tank --age 51.01 --from earliest{cases}")
       == (1, "{opening}\nWaiting until any year up to 2077 would not {outcome}.")
-  })
-}
-
-test "the help explains both options, and how --start differs" with scenarios {
-  with_tool(() => {
-    help = run_command("--help").stdout
-    for words in ["--from YEAR", "--from earliest", "--orders LIST", "no topping up before it"] {
-      expect help.contains(words)
-    }
   })
 }
 
@@ -1461,27 +1241,6 @@ test "there are no pallets if there are no cases" with scenarios {
 
         """,
     }
-  })
-}
-
-test "refuses a pallet that isn't a whole number from 1 to 10,000" with scenarios {
-  with_tool(() => {
-    for size in ["0", "-1", "10001"] {
-      expect run_command("tawny --age 8 --pallet {size}")
-        == refusal("--pallet: has to be from 1 to 10,000 (see --help)")
-    }
-
-    for size in ["1.5", "1,000", "many", "99999999999999999999", "''", ""] {
-      run = run_command("tawny --age 8 --pallet {size}")
-      expect run.exit_code == 2 and run.stdout == "" and run.stderr.contains("--pallet")
-    }
-  })
-}
-
-test "the help explains --pallet" with scenarios {
-  with_tool(() => {
-    help = run_command("--help").stdout
-    expect help.contains("--pallet N") and help.contains("rounded down to whole pallets")
   })
 }
 
