@@ -1,11 +1,11 @@
 // These tests run the real main on a simulated machine.
 import server/scenarios { CommandResult, run_command, write_file }
-import ./cellar_model { Cask, Ratio, Stack, after_a_year, filled, ratio, sheet_for, two_places }
+import ./cellar_model { Stack, filled, sheet_for, two_places }
 import ./sample_sheets {
-  gap_below_five, gap_below_thirteen, halves, header, late_dip, sealed_tank, small_keg, tawny,
+  gap_below_five, gap_below_thirteen, header, late_dip, sealed_tank, small_keg, tawny,
   tawny_reversed,
 }
-import ./solera
+import ./end_to_end/generated { FewCases, HalfCases, Orders, Sales, Target }
 
 // Runs the scene on a machine that has the example in the file "tawny".
 pub fn with_tool(scene: fn()) {
@@ -23,6 +23,14 @@ pub fn advice_for(arguments: Str) -> (Int, Text) {
 pub fn refusal(message: Str) -> CommandResult {
   CommandResult { exit_code: 2, stderr: "solera: {message}\n" }
 }
+
+// The rows of each table, split into words, without the title.
+pub fn tables_in(output: Str) -> List<List<List<Text>>> {
+  sections = output.trim().split_text("\n\n").list()
+  sections[1..].map(section => section.lines()[1..].map(line => words_in(line)))
+}
+
+pub fn words_in(line: Str) -> List<Text> { line.words().map(word => copy word) }
 
 test "says how much can be promised, and why no more" with scenarios {
   with_tool(() => {
@@ -62,14 +70,6 @@ test "judges the manager's own count" with scenarios {
   with_tool(() => {
     (code, text) = advice_for("tawny --age 8 --cases {cases}")
     expect code == exit_code and text.lines()[2] == verdict
-  })
-}
-
-test "the tables are titled with her own count, and not the one that's offered" with scenarios {
-  cases = each(100, 300)
-  with_tool(() => {
-    expect run_command("tawny --age 8 --cases {cases}").stdout
-      .contains("\nYearly transfers in litres, at {cases} cases a year\n")
   })
 }
 
@@ -260,27 +260,6 @@ test "the headline gives her own start, even if nothing can be promised" with sc
   })
 }
 
-test "prints the transfers and the ages" with scenarios {
-  with_tool(() => {
-    expect run_command("- --age 3 --years 3", input: halves).stdout.starts_with("""
-      Promise up to 9 cases a year (81 L) from 2027 for an average age of at least 3 years.
-      At 10 cases a year, the wine bottled in 2028 would be too young.
-
-      Yearly transfers in litres, at 9 cases a year
-      Tier   Volume  Evaporates  Gives  Receives
-      Young     180           0     90        90
-      Old       180           9     81        90
-
-      Average age in years at each bottling
-      Year      Young  Old (bottled)
-      2027       1.00           3.00
-      2028       1.50           3.00
-      2029       1.75           3.25
-      Long run   2.00           4.00
-      """)
-  })
-}
-
 test "a short forecast doesn't hide a later dip" with scenarios {
   with_tool(() => {
     expect advice_for("tawny --age 8 --years 1") == advice_for("tawny --age 8")
@@ -302,206 +281,6 @@ test "judges 100 years, or all the printed years if there are more" with scenari
     expect text.lines()[1..] == ["At {most + 1} cases a year, {reason}."]
   })
 }
-
-test "a sealed tier that isn't bottled keeps aging" with scenarios {
-  with_tool(() => {
-    run = run_command("- --age 9", input: sealed_tank)
-    expect run.exit_code == 1 and run.stdout.contains("Long run     keeps aging\n")
-    exact = run_command("- --age 9 --exact", input: sealed_tank)
-    expect exact.stdout.ends_with("Tank  average age   15\nTank  long-run age  keeps aging\n")
-  })
-}
-
-test "there's no forecast if evaporation alone drains a tier" with scenarios {
-  with_tool(() => {
-    run = run_command("- --age 1", input: small_keg)
-    expect run.exit_code == 1
-    expect run.stdout.lines()[1..]
-      == ["At 1 case a year, Keg would have to give more than it holds."]
-  })
-}
-
-test "prints the last year's mix" with scenarios {
-  with_tool(() => {
-    expect run_command("- --age 3 --years 3", input: halves).stdout.ends_with("""
-      Vintage mix in 2029, in percent
-      Vintage   Young  Old (bottled)
-      2024          -          25.00
-      2026      25.00          50.00
-      2027      25.00          25.00
-      2028      50.00              -
-      Total    100.00         100.00
-
-      """)
-  })
-}
-
-test "a trace of a vintage isn't shown as none" with scenarios {
-  with_tool(() => {
-    // Half of Young is replaced each year, so after 19 years it has 2^-19 of its first wine.
-    mix = tables_in(run_command("- --age 3 --years 20", input: halves).stdout)[2]
-    expect mix[1] == ["2024", "-", "0.00"] and mix[2] == ["2026", "0.00", "0.00"]
-  })
-}
-
-test "prints the mix as exact fractions" with scenarios {
-  with_tool(() => {
-    run = run_command("- --age 3 --years 2 --cases 2 --start 2030 --exact", input: halves)
-    expect run.stdout.ends_with("""
-      Exact vintage mix in 2031
-      Young  2026          17/20
-      Young  2030          3/20
-      Young  average age   22/5
-      Young  long-run age  20/3
-      Old    2024          17/20
-      Old    2026          3/20
-      Old    average age   67/10
-      Old    long-run age  40/3
-
-      """)
-  })
-}
-
-// The rows of each table, split into words, without the title.
-fn tables_in(output: Str) -> List<List<List<Text>>> {
-  sections = output.trim().split_text("\n\n").list()
-  sections[1..].map(section => section.lines()[1..].map(line => words_in(line)))
-}
-
-fn words_in(line: Str) -> List<Text> { line.words().map(word => copy word) }
-
-fn rounded_down(age: Ratio) -> Text { two_places(age.in_units(100)) }
-
-type FewCases = Int where 1 <= it <= 8
-type FewYears = Int where 1 <= it <= 6
-
-// The values of --from and --orders, which the model's tiers can supply along with HalfCases.
-data Sales { from: EarlyYear?, orders: Orders }
-data Signed { year: EarlyYear, cases: SignedCases }
-type EarlyYear = Int where 2027 <= it <= 2031
-type Orders = List<Signed> where it.size <= 2
-type SignedCases = Int where 1 <= it <= 2
-type HalfCases = Int where 1 <= it <= 4
-
-fn Sales.arguments(self) -> Text {
-  list = @orders.map(order => "{order.year}:{order.cases}").join(" ")
-  orders = if @orders.is_empty() { "" } else { " --orders '{list}'" }
-  "{@from.map(year => " --from {year}") else ""}{orders}"
-}
-
-fn Sales.cases_in(self, year: Int, yearly: Int) -> Int {
-  signed = @orders.sum(order => if order.year == year { Int(order.cases) } else { 0 })
-  if year >= (@from else 2027) { signed + yearly } else { signed }
-}
-
-fn litres_in(cases: Int) -> Ratio { ratio(45 * cases, 10) }
-
-test "every figure matches an exact cellar" (stack: Stack, cases: FewCases, years: FewYears)
-    with scenarios {
-  expect_the_models_tables(stack, cases, years, Sales { from: none, orders: [] })
-}
-
-test "every figure matches an exact cellar, with a rest and orders" (
-  stack: Stack,
-  cases: HalfCases,
-  years: FewYears,
-  sales: Sales,
-) with scenarios {
-  expect_the_models_tables(stack, cases, years, sales)
-}
-
-fn expect_the_models_tables(stack: Stack, cases: Int, years: Int, sales: Sales) {
-  last_year = 2027 + years - 1
-  var casks = filled(stack), age_rows = List<Text>()
-  for year in 2027..=last_year {
-    if year > 2027 {
-      casks = after_a_year(casks, stack, litres_in(sales.cases_in(year - 1, cases)), year - 1)
-    }
-
-    age_rows.push("{year} {casks.map(cask => rounded_down(cask.age_in(year))).join(" ")}")
-  }
-
-  worked = after_a_year(casks, stack, litres_in(cases), last_year)
-  var settled = List<Ratio>()
-  for cask in worked {
-    settled.push((settled.last() else ratio(0)).plus(cask.volume.over(cask.received)))
-  }
-
-  age_rows.push("Long run {settled.map(rounded_down).join(" ")}")
-
-  var exact_rows = List<Text>()
-  for at, cask in casks {
-    for vintage in cask.litres.keys().sorted() {
-      exact_rows.push("T{at} {vintage} {cask.share(vintage).exact()}")
-    }
-
-    exact_rows.push("T{at} average age {cask.age_in(last_year).exact()}")
-    exact_rows.push("T{at} long-run age {settled[at].exact()}")
-  }
-
-  odd_years =
-    List.filled_by(9, offset => 2027 + offset).filter(year => sales.cases_in(year, cases) != cases)
-  with_tool(() => {
-    write_file("tiers", sheet_for(stack))
-    options = "--cases {cases} --years {years}{sales.arguments()}"
-    command = "tiers --age 1 --start 2027 --case-litres 4.5 {options}"
-    var tables = tables_in(run_command(command).stdout)
-    if not odd_years.is_empty() {
-      rows = tables.remove(1)
-      expect rows.size == odd_years.size + 1
-      for at, year in odd_years {
-        expect_odd_year(rows[at + 1], stack, year, sales.cases_in(year, cases))
-      }
-    }
-
-    [transfers, ages, mix] = tables else panic("three tables are always there")
-    expect_transfers(transfers[1..], worked)
-    expect ages[1..].map(row => row.join(" ")) == age_rows
-    expect_percentages(mix[1..], casks)
-    expect tables_in(run_command("{command} --exact").stdout).last()?.map(row => row.join(" "))
-      == exact_rows
-  })
-}
-
-fn read_litres(cell: Str) -> Ratio? {
-  solera.Litres.read(cell).map(litres => ratio(litres.units, 1_000_000))
-}
-
-fn expect_odd_year(row: [Text], stack: Stack, year: Int, cases: Int) {
-  casks = after_a_year(filled(stack), stack, litres_in(cases), year)
-  expect row[..2] == ["{year}", "{cases}"]
-  expect row[2..].map(read_litres) == casks.map(cask => some(cask.received))
-}
-
-fn expect_transfers(rows: [List<Text>], casks: [Cask]) {
-  expect rows.size == casks.size
-  for at, cask in casks {
-    expect rows[at][0] == "T{at}"
-    expect rows[at][1..].map(read_litres)
-      == [cask.volume, cask.lost, cask.given, cask.received].map(litres => some(litres))
-  }
-}
-
-// Each percentage is the exact one, rounded down or up, and each column adds up to 100.
-fn expect_percentages(rows: [List<Text>], casks: [Cask]) {
-  vintages = Set.of(casks.flat_map(cask => cask.litres.keys())).keys().sorted()
-  expect rows.map(row => row[0]) == vintages.map(vintage => "{vintage}") + ["Total"]
-  for at, cask in casks {
-    var total = 0
-    for line, vintage in vintages {
-      cell = rows[line][at + 1]
-      expect (cell == "-") == not cask.litres.has(vintage)
-      if cell == "-" { continue }
-      shown = cell.replace(".", "").to_int() else panic("a percentage is a number")
-      expect cell == two_places(shown) and 0 <= shown - cask.share(vintage).in_units(10_000) <= 1
-      total += shown
-    }
-
-    expect total == 10_000 and rows[vintages.size][at + 1] == "100.00"
-  }
-}
-
-type Target = Int where 1 <= it <= 8
 
 test "the headline's count is the one that's forecast, and the last that passes" (
   stack: Stack,
@@ -676,20 +455,6 @@ test "orders come in any order and add up, and a year that isn't printed is list
 
           """,
       }
-  })
-}
-
-test "there are no tables if a year that isn't printed can't be supplied" with scenarios {
-  with_tool(() => {
-    expect run_command("tawny --age 8 --orders 2029:300 --cases 96 --years 1") == CommandResult {
-      exit_code: 1,
-      stdout: """
-        Promise up to 95 cases a year (855 L) from 2027 for an average age of at least 8 years.
-        At 96 cases a year, 2nd criadera would need more than its max_transfer in 2029.
-        With the orders alone, the target is met.
-
-        """,
-    }
   })
 }
 
