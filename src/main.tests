@@ -32,303 +32,17 @@ pub fn tables_in(output: Str) -> List<List<List<Text>>> {
 
 pub fn words_in(line: Str) -> List<Text> { line.words().map(word => copy word) }
 
-test "says how much can be promised, and why no more" with scenarios {
-  with_tool(() => {
-    expect advice_for("tawny --age 8")
-      == (
-        0,
-        """
-          Promise up to 266 cases a year (2,394 L) from 2027 for an average age of at least 8 years.
-          At 267 cases a year, the wine bottled in 2031 would be too young.
-          """,
-      )
-    expect advice_for("tawny --age 1 --case-litres 4.5")
-      == (
-        0,
-        """
-          Promise up to 790 cases a year (3,555 L) from 2027 for an average age of at least 1 year.
-          At 791 cases a year, 2nd criadera would need more than its max_transfer.
-          """,
-      )
-    expect advice_for("tawny --age 10")
-      == (
-        1,
-        """
-          No cases can be promised from 2027 for an average age of at least 10 years.
-          At 1 case a year, the wine bottled in 2027 would be too young.
-          """,
-      )
-  })
+const outputs = embed "end_to_end/outputs/"
+
+// A run that prints exactly this file of end_to_end/outputs, and nothing on standard error.
+pub fn whole_output(file: Str, exit_code: Int) -> CommandResult {
+  saved = outputs.first_where(((name, _)) => name == file) else panic("there's no such output")
+  CommandResult { exit_code, stdout: saved.1.utf8() else panic("an output is UTF-8") }
 }
 
-test "judges the manager's own count" with scenarios {
-  (cases, exit_code, verdict) = each(
-    (266, 0, "At 266 cases a year, the target is met."),
-    (380, 1, "At 380 cases a year, the wine would be too young in the long run."),
-    (2000, 1, "At 2,000 cases a year, Solera would have to give more than it holds."),
-  )
-  with_tool(() => {
-    (code, text) = advice_for("tawny --age 8 --cases {cases}")
-    expect code == exit_code and text.lines()[2] == verdict
-  })
-}
-
-test "doesn't say \"up to\" if only a single case would miss the target" with scenarios {
-  with_tool(() => {
-    write_file("a", "{header}A,900,80,,1732\nB,900,0,,2026\nC,90,0,,1937")
-    expect advice_for("a --age 22 --case-litres 23.5").1 == """
-      Promise exactly 2 cases a year (47 L) from 2027 for an average age of at least 22 years.
-      At 3 cases a year, the wine would be too young in the long run.
-      At 1 case a year, the wine bottled in 2038 would be too young.
-      {upside_down}
-      """
-  })
-}
-
-test "gives a verdict once, even if she asks about the count that it explains" with scenarios {
-  with_tool(() => {
-    expect advice_for("tawny --age 8 --cases 267") == (1, advice_for("tawny --age 8").1)
-    expect advice_for("tawny --age 10 --cases 1") == advice_for("tawny --age 10")
-  })
-}
-
-test "doesn't say \"up to\" if a smaller count would miss the target" with scenarios {
-  with_tool(() => {
-    write_file("a", gap_below_five)
-    expect advice_for("a --age 22 --cases 2")
-      == (
-        0,
-        """
-          Promise exactly 5 cases a year (45 L) from 2027 for an average age of at least 22 years.
-          At 6 cases a year, the wine would be too young in the long run.
-          At 4 cases a year, the wine bottled in 2035 would be too young.
-          At 2 cases a year, the target is met.
-          {upside_down}
-          """,
-      )
-
-    write_file("b", gap_below_thirteen)
-    expect advice_for("b --age 33 --start 2026 --cases 12")
-      == (
-        1,
-        """
-          Promise 13 to 14 cases a year (117 to 126 L) from 2026 for an average age of at least 33 years.
-          At 15 cases a year, the wine would be too young in the long run.
-          At 12 cases a year, the wine bottled in 2031 would be too young.
-          {upside_down}
-          """,
-      )
-  })
-}
-
-test "a vintage that she has none of doesn't change the promise" with scenarios {
-  options = each("--age 8", "--age 8 --start 2027")
-  with_tool(() => {
-    write_file("a", tawny.replace(",2026", ",2026:100 2027:0"))
-    expect advice_for("a {options}") == advice_for("tawny {options}")
-  })
-}
-
-test "the example's headline and tables start in the same year" with scenarios {
-  with_tool(() => {
-    expect run_command("tawny --age 8 --years 1") == CommandResult {
-      exit_code: 0,
-      stdout: """
-        Promise up to 266 cases a year (2,394 L) from 2027 for an average age of at least 8 years.
-        At 267 cases a year, the wine bottled in 2031 would be too young.
-
-        Yearly transfers in litres, at 266 cases a year
-        Tier          Volume  Evaporates  Gives  Receives
-        2nd criadera   9,000         360  2,979     3,339
-        1st criadera   9,000         315  2,664     2,979
-        Solera         9,000         270  2,394     2,664
-
-        Average age in years at each bottling
-        Year      2nd criadera  1st criadera  Solera (bottled)
-        2027              1.00          3.60              9.75
-        Long run          2.69          5.71              9.09
-
-        Vintage mix in 2027, in percent
-        Vintage  2nd criadera  1st criadera  Solera (bottled)
-        2015                -             -             25.00
-        2018                -             -             75.00
-        2023                -         60.00                 -
-        2024                -         40.00                 -
-        2026           100.00             -                 -
-        Total          100.00        100.00            100.00
-
-        """,
-    }
-  })
-}
-
-test "an exact offer's headline and tables start in the same year" with scenarios {
-  with_tool(() => {
-    write_file("a", gap_below_five)
-    expect run_command("a --age 22 --years 1") == CommandResult {
-      exit_code: 0,
-      stdout: """
-        Promise exactly 5 cases a year (45 L) from 2027 for an average age of at least 22 years.
-        At 6 cases a year, the wine would be too young in the long run.
-        At 4 cases a year, the wine bottled in 2035 would be too young.
-        {upside_down}
-
-        Yearly transfers in litres, at 5 cases a year
-        Tier  Volume  Evaporates  Gives  Receives
-        A        900         720     45       765
-        B        900           0     45        45
-        C         90           0     45        45
-
-        Average age in years at each bottling
-        Year           A      B  C (bottled)
-        2027      300.00   1.00       100.00
-        Long run    1.17  21.17        23.17
-
-        Vintage mix in 2027, in percent
-        Vintage       A       B  C (bottled)
-        1727     100.00       -            -
-        1927          -       -       100.00
-        2026          -  100.00            -
-        Total    100.00  100.00       100.00
-
-        """,
-    }
-  })
-}
-
-test "the headline shows a mistyped vintage" with scenarios {
-  with_tool(() => {
-    expect run_command("- --age 8 --years 1", input: tawny.replace(",2026", ",2062"))
-      == CommandResult {
-        exit_code: 0,
-        stdout: """
-          Promise up to 310 cases a year (2,790 L) from 2063 for an average age of at least 8 years.
-          At 311 cases a year, the wine would be too young in the long run.
-
-          Yearly transfers in litres, at 310 cases a year
-          Tier          Volume  Evaporates  Gives  Receives
-          2nd criadera   9,000         360  3,375     3,735
-          1st criadera   9,000         315  3,060     3,375
-          Solera         9,000         270  2,790     3,060
-
-          Average age in years at each bottling
-          Year      2nd criadera  1st criadera  Solera (bottled)
-          2063              1.00         39.60             45.75
-          Long run          2.40          5.07              8.01
-
-          Vintage mix in 2063, in percent
-          Vintage  2nd criadera  1st criadera  Solera (bottled)
-          2015                -             -             25.00
-          2018                -             -             75.00
-          2023                -         60.00                 -
-          2024                -         40.00                 -
-          2062           100.00             -                 -
-          Total          100.00        100.00            100.00
-
-          """,
-      }
-  })
-}
-
-test "the headline gives her own start, even if nothing can be promised" with scenarios {
-  with_tool(() => {
-    write_file("a", "{header}Criadera 2,900,4,,2026\nCriadera 1,900,3,,2022\n")
-    expect run_command("a --age 7 --years 1 --start 2028") == CommandResult {
-      exit_code: 1,
-      stdout: """
-        No cases can be promised from 2028 for an average age of at least 7 years.
-        At 1 case a year, the wine bottled in 2028 would be too young.
-
-        Yearly transfers in litres, at 0 cases a year
-        Tier        Volume  Evaporates  Gives  Receives
-        Criadera 2     900          36     27        63
-        Criadera 1     900          27      0        27
-
-        Average age in years at each bottling
-        Year      Criadera 2  Criadera 1 (bottled)
-        2028            2.00                  6.00
-        Long run       14.28                 47.61
-
-        Vintage mix in 2028, in percent
-        Vintage  Criadera 2  Criadera 1 (bottled)
-        2022              -                100.00
-        2026         100.00                     -
-        Total        100.00                100.00
-
-        """,
-    }
-  })
-}
-
-test "a short forecast doesn't hide a later dip" with scenarios {
-  with_tool(() => {
-    expect advice_for("tawny --age 8 --years 1") == advice_for("tawny --age 8")
-  })
-}
-
-test "judges 100 years, or all the printed years if there are more" with scenarios {
-  (vintage, years, most, reason) = each(
-    (1933, 15, 32, "the wine bottled in 2126 would be too young"),  // the 100th bottling
-    (1932, 100, 33, "the wine would be too young in the long run"),
-    (1932, 101, 32, "the wine bottled in 2127 would be too young"),
-    (1900, 15, 33, "the wine would be too young in the long run"),
-    (1900, 150, 32, "the wine bottled in 2158 would be too young"),
-  )
-  with_tool(() => {
-    write_file("dip", late_dip(vintage))
-    (code, text) = advice_for("dip --age 90 --years {years}")
-    expect code == 0 and text.starts_with("Promise up to {most} cases a year")
-    expect text.lines()[1..] == ["At {most + 1} cases a year, {reason}."]
-  })
-}
-
-test "the headline's count is the one that's forecast, and the last that passes" (
-  stack: Stack,
-  age: Target,
-) with scenarios {
-  with_tool(() => {
-    write_file("tiers", sheet_for(stack))
-    command = "tiers --age {age} --start 2027"
-    run = run_command(command)
-    most = words_in(run.stdout.cut_text(" case").0).last()?.to_int() else 0
-    expect run.exit_code == if most > 0 { 0 } else { 1 }
-    expect run_command("{command} --cases {most + 1}").exit_code == 1
-    if most > 0 {
-      own = run_command("{command} --cases {most}")
-      expect own.exit_code == 0 and tables_in(own.stdout) == tables_in(run.stdout)
-      bottled = tables_in(run.stdout)[1][1..]
-        .map(row => row[row.size - 1].to_float() else panic("an age is a number"))
-      expect bottled.size == 16 and bottled.all(years => years >= F64(age))
-    }
-  })
-}
-
-type LaterYear = Int where 2027 <= it <= 2035
-
-test "the headline's year is the first that's forecast, and the first that's judged" (
-  stack: Stack,
-  start: LaterYear?,
-) with scenarios {
-  casks = filled(stack)
-  newest = casks.flat_map(cask => cask.litres.keys()).max() else panic("the tiers hold wine")
-  year = if start is some(chosen) { Int(chosen) } else { newest + 1 }
-  first_age = casks[casks.size - 1].age_in(year).in_units(100)
-  command = "tiers --years 2{start.map(chosen => " --start {chosen}") else ""}"
-  with_tool(() => {
-    write_file("tiers", sheet_for(stack))
-
-    // The first bottling just reaches one target, and just misses the next.
-    reached = run_command("{command} --age {two_places(first_age)}").stdout
-    missed = run_command("{command} --age {two_places(first_age + 1)}").stdout
-    for output in [reached, missed] {
-      expect output.lines()[0].contains(" from {year} for an average age ")
-      first_row = tables_in(output)[1][1]
-      expect first_row[0] == "{year}" and first_row.last() == two_places(first_age)
-    }
-
-    expect not reached.contains("bottled in {year} ") and missed.starts_with("No cases")
-    expect not missed.contains("bottled in ") or missed.contains("bottled in {year} ")
-  })
+// The lines before the first blank one.
+pub fn advice_in(run: CommandResult) -> List<Text> {
+  run.stdout.cut_text("\n\n").0.lines().map(line => copy line)
 }
 
 test "the solera rests, and is topped up, until the promise begins" with scenarios {

@@ -1,6 +1,6 @@
 // The sheets that are refused, and the odd ones that aren't.
 import server/scenarios { CommandResult, run_command, write_file }
-import ../main { refusal, with_tool }
+import ../main { refusal, whole_output, with_tool }
 import ../sample_sheets { header, tawny }
 
 fn repeat_refusal(start: Str) -> CommandResult {
@@ -96,33 +96,8 @@ test "ditto marks don't swallow a tier" with scenarios {
 test "quoted notes on one line are read" with scenarios {
   with_tool(() => {
     write_file("a", tawny_with_notes([`"oak, recoopered"`, `""""`, `""""`]))
-    expect run_command("a --age 3 --years 1") == CommandResult {
-      exit_code: 0,
-      stdout: """
-        Promise up to 395 cases a year (3,555 L) from 2027 for an average age of at least 3 years.
-        At 396 cases a year, 2nd criadera would need more than its max_transfer.
-
-        Yearly transfers in litres, at 395 cases a year
-        Tier          Volume  Evaporates  Gives  Receives
-        2nd criadera   9,000         360  4,140     4,500
-        1st criadera   9,000         315  3,825     4,140
-        Solera         9,000         270  3,555     3,825
-
-        Average age in years at each bottling
-        Year      2nd criadera  1st criadera  Solera (bottled)
-        2027              1.00          3.60              9.75
-        Long run          2.00          4.17              6.52
-
-        Vintage mix in 2027, in percent
-        Vintage  2nd criadera  1st criadera  Solera (bottled)
-        2015                -             -             25.00
-        2018                -             -             75.00
-        2023                -         60.00                 -
-        2024                -         40.00                 -
-        2026           100.00             -                 -
-        Total          100.00        100.00            100.00
-
-        """,
-    }
+    run = run_command("a --age 3 --years 1")
+    expect run == run_command("tawny --age 3 --years 1")
+    expect run == whole_output("quoted_notes.txt", exit_code: 0)
   })
 }
