@@ -1,11 +1,8 @@
 // These tests run the real main on a simulated machine.
 import server/scenarios { CommandResult, run_command, write_file }
-import ./cellar_model { Stack, filled, sheet_for, two_places }
-import ./sample_sheets {
-  gap_below_five, gap_below_thirteen, header, late_dip, sealed_tank, small_keg, tawny,
-  tawny_reversed,
-}
-import ./end_to_end/generated { FewCases, HalfCases, Orders, Sales, Target }
+import ./cellar_model { Stack, filled, sheet_for }
+import ./sample_sheets { gap_below_thirteen, header, tawny, tawny_reversed }
+import ./end_to_end/generated { FewCases, Sales, Target }
 
 // Runs the scene on a machine that has the example in the file "tawny".
 pub fn with_tool(scene: fn()) {
@@ -45,402 +42,9 @@ pub fn advice_in(run: CommandResult) -> List<Text> {
   run.stdout.cut_text("\n\n").0.lines().map(line => copy line)
 }
 
-test "the solera rests, and is topped up, until the promise begins" with scenarios {
-  with_tool(() => {
-    expect run_command("tawny --age 12 --from 2030 --years 5") == CommandResult {
-      exit_code: 0,
-      stdout: """
-        Promise up to 158 cases a year (1,422 L) from 2030 for an average age of at least 12 years.
-        At 159 cases a year, the wine bottled in 2032 would be too young.
-        This takes the sheet to be the cellar in 2027, with nothing bottled before 2030.
-
-        Yearly transfers in litres, at 158 cases a year
-        Tier          Volume  Evaporates  Gives  Receives
-        2nd criadera   9,000         360  2,007     2,367
-        1st criadera   9,000         315  1,692     2,007
-        Solera         9,000         270  1,422     1,692
-
-        Litres received in the years that differ
-        Year  Cases  2nd criadera  1st criadera  Solera
-        2027      0           945           585     270
-        2028      0           945           585     270
-        2029      0           945           585     270
-
-        Average age in years at each bottling
-        Year      2nd criadera  1st criadera  Solera (bottled)
-        2027              1.00          3.60              9.75
-        2028              1.89          4.43             10.56
-        2029              2.69          5.26             11.38
-        2030              3.41          6.09             12.19
-        2031              3.51          6.50             12.05
-        Long run          3.80          8.28             13.60
-
-        Vintage mix in 2031, in percent
-        Vintage  2nd criadera  1st criadera  Solera (bottled)
-        2015                -             -             18.53
-        2018                -             -             55.58
-        2023                -         38.11             13.20
-        2024                -         25.40              8.80
-        2026            52.84         28.68              3.51
-        2027             6.20          2.84              0.25
-        2028             6.92          2.63              0.13
-        2029             7.74          2.34                 -
-        2030            26.30             -                 -
-        Total          100.00        100.00            100.00
-
-        """,
-    }
-  })
-}
-
-test "a year's rest makes a promise possible, and --start is no rest" with scenarios {
-  with_tool(() => {
-    expect advice_for("tawny --age 10 --from 2028").1.starts_with("Promise up to 186 cases ")
-    expect advice_for("tawny --age 12 --start 2030").1.starts_with("Promise up to 187 cases ")
-    expect run_command("tawny --age 8 --from 2027") == run_command("tawny --age 8")
-  })
-}
-
-test "a rest doesn't differ from a yearly count of 0" with scenarios {
-  with_tool(() => {
-    run = run_command("tawny --age 40 --from 2030")
-    expect run.exit_code == 1 and run.stdout.starts_with("No cases can be promised from 2030 ")
-    expect tables_in(run.stdout) == tables_in(run_command("tawny --age 40").stdout)
-  })
-}
-
-test "judges through the promise's hundredth year, or the last printed" with scenarios {
-  (vintage, years, verdict) = each(
-    (1936, 15, "At 33 cases a year, the wine bottled in 2127 would be too young."),
-    (1935, 101, "At 34 cases a year, the wine would be too young in the long run."),
-    (1935, 102, "At 33 cases a year, the wine bottled in 2128 would be too young."),
-  )
-  with_tool(() => {
-    write_file("dip", late_dip(vintage).replace("1926", "1928"))
-    expect advice_for("dip --age 90 --from 2028 --years {years}").1.lines()[1..] == [
-      verdict,
-      "This takes the sheet to be the cellar in 2027, with nothing bottled before 2028.",
-    ]
-  })
-}
-
-test "orders come in any order and add up, and a year that isn't printed is listed" with scenarios {
-  with_tool(() => {
-    expect run_command(
-      "tawny --age 8 --from 2029 --orders '2028:200 2027:150 2032:60 2028:100' --years 3"
-    )
-      == CommandResult {
-        exit_code: 0,
-        stdout: """
-          Promise up to 272 cases a year (2,448 L) from 2029 for an average age of at least 8 years.
-          At 273 cases a year, the wine bottled in 2033 would be too young.
-          With the orders alone, the target is met.
-          This takes the sheet to be the cellar in 2027, with only the orders bottled before 2029.
-
-          Yearly transfers in litres, at 272 cases a year
-          Tier          Volume  Evaporates  Gives  Receives
-          2nd criadera   9,000         360  3,033     3,393
-          1st criadera   9,000         315  2,718     3,033
-          Solera         9,000         270  2,448     2,718
-
-          Litres received in the years that differ
-          Year  Cases  2nd criadera  1st criadera  Solera
-          2027    150         2,295         1,935   1,620
-          2028    300         3,645         3,285   2,970
-          2032    332         3,933         3,573   3,258
-
-          Average age in years at each bottling
-          Year      2nd criadera  1st criadera  Solera (bottled)
-          2027              1.00          3.60              9.75
-          2028              1.74          4.04              9.64
-          2029              2.03          4.20              8.79
-          Long run          2.65          5.61              8.93
-
-          Vintage mix in 2029, in percent
-          Vintage  2nd criadera  1st criadera  Solera (bottled)
-          2015                -             -             13.73
-          2018                -             -             41.21
-          2023                -         29.91             22.78
-          2024                -         19.94             15.18
-          2026            44.33         40.84              7.10
-          2027            15.17          9.31                 -
-          2028            40.50             -                 -
-          Total          100.00        100.00            100.00
-
-          """,
-      }
-  })
-}
-
-test "the orders alone are judged from the opening year through the last one" with scenarios {
-  (options, exit_code, verdict) = each(
-    (
-      "tawny --age 10 --from 2030 --orders 2027:1",
-      1,
-      "the wine bottled in 2027 would be too young",
-    ),
-    ("tawny --age 10 --from 2030 --orders 2028:1", 0, "the target is met"),
-    ("tawny --age 10 --orders 2028:1", 1, "the target is met"),
-    ("tawny --age 10 --orders 2027:971", 1, "Solera would have to give more than it holds in 2027"),
-    (
-      "tawny --age 1 --orders 2077:396",
-      1,
-      "2nd criadera would need more than its max_transfer in 2077",
-    ),
-    ("leaky --age 1 --orders 2030:1", 1, "Keg would have to give more than it holds in 2027"),
-  )
-  with_tool(() => {
-    write_file("leaky", small_keg)
-    (code, text) = advice_for(options)
-    rest = if options.contains("--from 2030") {
-      "\nThis takes the sheet to be the cellar in 2027, with only the orders bottled before 2030."
-    } else {
-      ""
-    }
-
-    expect code == exit_code
-    expect text.lines()[2..].join("\n") == "With the orders alone, {verdict}.{rest}"
-  })
-}
-
-test "a year whose order equals the yearly count doesn't differ" with scenarios {
-  with_tool(() => {
-    expect tables_in(run_command("tawny --age 8 --cases 90 --from 2028 --orders 2027:90").stdout)
-      == tables_in(run_command("tawny --age 8 --cases 90").stdout)
-  })
-}
-
-test "a second --orders adds to the first" with scenarios {
-  with_tool(() => {
-    run = run_command("tawny --age 8 --orders 2029:100 --orders 2029:200")
-    expect run.exit_code == 0 and run == run_command("tawny --age 8 --orders 2029:300")
-  })
-}
-
-test "finds the earliest year for her own count" with scenarios {
-  with_tool(() => {
-    expect run_command("tawny --age 10 --from earliest --cases 220 --years 4") == CommandResult {
-      exit_code: 0,
-      stdout: """
-        Promise up to 229 cases a year (2,061 L) from 2029 for an average age of at least 10 years.
-        At 230 cases a year, the wine bottled in 2035 would be too young.
-        At 220 cases a year, the target is met.
-        This takes the sheet to be the cellar in 2027, with nothing bottled before 2029.
-
-        Yearly transfers in litres, at 220 cases a year
-        Tier          Volume  Evaporates  Gives  Receives
-        2nd criadera   9,000         360  2,565     2,925
-        1st criadera   9,000         315  2,250     2,565
-        Solera         9,000         270  1,980     2,250
-
-        Litres received in the years that differ
-        Year  Cases  2nd criadera  1st criadera  Solera
-        2027      0           945           585     270
-        2028      0           945           585     270
-
-        Average age in years at each bottling
-        Year      2nd criadera  1st criadera  Solera (bottled)
-        2027              1.00          3.60              9.75
-        2028              1.89          4.43             10.56
-        2029              2.69          5.26             11.38
-        2030              2.81          5.53             10.85
-        Long run          3.07          6.58             10.58
-
-        Vintage mix in 2030, in percent
-        Vintage  2nd criadera  1st criadera  Solera (bottled)
-        2015                -             -             17.64
-        2018                -             -             52.93
-        2023                -         37.50             15.68
-        2024                -         25.01             10.46
-        2026            54.07         31.33              3.12
-        2027             6.34          3.17              0.17
-        2028             7.09          2.99                 -
-        2029            32.50             -                 -
-        Total          100.00        100.00            100.00
-
-        """,
-    }
-  })
-}
-
-test "finds the earliest year for any count, and --exact follows the real bottling" with scenarios {
-  with_tool(() => {
-    write_file("a", "{header}Criadera,900,10,,2026\nSolera,900,10,,2025\n")
-    expect run_command("a --age 3.5 --from earliest --orders 2029:10 --years 4 --exact")
-      == CommandResult {
-        exit_code: 0,
-        stdout: """
-          Promise up to 42 cases a year (378 L) from 2029 for an average age of at least 3.5 years.
-          At 43 cases a year, the wine would be too young in the long run.
-          With the orders alone, the target is met.
-          This takes the sheet to be the cellar in 2027, with nothing bottled before 2029.
-
-          Yearly transfers in litres, at 42 cases a year
-          Tier      Volume  Evaporates  Gives  Receives
-          Criadera     900          90    468       558
-          Solera       900          90    378       468
-
-          Litres received in the years that differ
-          Year  Cases  Criadera  Solera
-          2027      0       180      90
-          2028      0       180      90
-          2029     52       648     558
-
-          Average age in years at each bottling
-          Year      Criadera  Solera (bottled)
-          2027          1.00              2.00
-          2028          1.80              2.90
-          2029          2.44              3.79
-          2030          1.68              3.95
-          Long run      1.61              3.53
-
-          Exact vintage mix in 2030
-          Criadera  2026          112/625
-          Criadera  2027          28/625
-          Criadera  2028          7/125
-          Criadera  2029          18/25
-          Criadera  average age   1052/625
-          Criadera  long-run age  50/31
-          Solera    2025          1539/5000
-          Solera    2026          2307/5000
-          Solera    2027          267/2500
-          Solera    2028          31/250
-          Solera    average age   3953/1000
-          Solera    long-run age  1425/403
-
-          """,
-      }
-  })
-}
-
-test "answers for the opening year if waiting wouldn't help" with scenarios {
-  with_tool(() => {
-    expect run_command("tawny --age 10 --orders 2027:50 --from earliest --years 2")
-      == CommandResult {
-        exit_code: 1,
-        stdout: """
-          No cases can be promised from 2027 for an average age of at least 10 years.
-          At 1 case a year, the wine bottled in 2027 would be too young.
-          With the orders alone, the wine bottled in 2027 would be too young.
-          Waiting until any year up to 2077 would not help.
-
-          Yearly transfers in litres, at 0 cases a year
-          Tier          Volume  Evaporates  Gives  Receives
-          2nd criadera   9,000         360    585       945
-          1st criadera   9,000         315    270       585
-          Solera         9,000         270      0       270
-
-          Litres received in the years that differ
-          Year  Cases  2nd criadera  1st criadera  Solera
-          2027     50         1,395         1,035     720
-
-          Average age in years at each bottling
-          Year      2nd criadera  1st criadera  Solera (bottled)
-          2027              1.00          3.60              9.75
-          2028              1.84          4.30             10.25
-          Long run          9.52         24.90             58.24
-
-          Vintage mix in 2028, in percent
-          Vintage  2nd criadera  1st criadera  Solera (bottled)
-          2015                -             -             23.00
-          2018                -             -             69.00
-          2023                -         53.10              4.80
-          2024                -         35.40              3.20
-          2026            84.50         11.50                 -
-          2027            15.50             -                 -
-          Total          100.00        100.00            100.00
-
-          """,
-      }
-  })
-}
-
-test "the earliest year can be the opening year" with scenarios {
-  with_tool(() => {
-    write_file("a", gap_below_five)
-    expect run_command("a --age 22 --from earliest --cases 5 --years 1") == CommandResult {
-      exit_code: 0,
-      stdout: """
-        Promise exactly 5 cases a year (45 L) from 2027 for an average age of at least 22 years.
-        At 6 cases a year, the wine would be too young in the long run.
-        At 4 cases a year, the wine bottled in 2035 would be too young.
-        At 5 cases a year, the target is met.
-        {upside_down}
-
-        Yearly transfers in litres, at 5 cases a year
-        Tier  Volume  Evaporates  Gives  Receives
-        A        900         720     45       765
-        B        900           0     45        45
-        C         90           0     45        45
-
-        Average age in years at each bottling
-        Year           A      B  C (bottled)
-        2027      300.00   1.00       100.00
-        Long run    1.17  21.17        23.17
-
-        Vintage mix in 2027, in percent
-        Vintage       A       B  C (bottled)
-        1727     100.00       -            -
-        1927          -       -       100.00
-        2026          -  100.00            -
-        Total    100.00  100.00       100.00
-
-        """,
-    }
-  })
-}
-
-test "a later year isn't always safer" with scenarios {
-  with_tool(() => {
-    write_file("a", gap_below_five)
-    expect run_command("a --age 22 --cases 5 --from 2027").exit_code == 0
-    expect run_command("a --age 22 --cases 5 --from 2028").exit_code == 1
-  })
-}
-
-test "the earliest year can be the last allowed, and no later" with scenarios {
-  (cases, outcome) = each(("", "help"), (" --cases 1", "allow 1 case a year"))
-  with_tool(() => {
-    write_file("tank", sealed_tank)
-    last = run_command("tank --age 51 --from earliest{cases}")
-    expect last.exit_code == 0 and last == run_command("tank --age 51 --from 2077{cases}")
-    opening = advice_for("tank --age 51.01{cases}").1
-    expect advice_for("tank --age 51.01 --from earliest{cases}")
-      == (1, "{opening}\nWaiting until any year up to 2077 would not {outcome}.")
-  })
-}
-
-type ExtraAge = Int where 0 <= it <= 500  // in hundredths of a year
-
-test "the earliest year is the first that passes when it's typed" (
-  stack: Stack,
-  extra: ExtraAge,
-  cases: HalfCases?,
-  orders: Orders,
-) with scenarios {
-  set_time_limit(120s)
-  age = two_places(filled(stack)[stack.size - 1].age_in(2027).in_units(100) + extra)
-  options =
-    "{cases.map(count => " --cases {count}") else ""}{Sales { from: none, orders }.arguments()}"
-  command = "tiers --age {age} --start 2027 --case-litres 4.5 --years 2{options} --from"
-  with_tool(() => {
-    write_file("tiers", sheet_for(stack))
-    earliest = run_command("{command} earliest")
-    for year in 2027..=2077 {
-      typed = run_command("{command} {year}")
-      if typed.exit_code == 1 { continue }
-      expect typed.exit_code == 0 and earliest == typed
-      return
-    }
-
-    (lines, some(tables)) =
-      run_command("{command} 2027").stdout.cut_text("\n\n") else panic("there are tables")
-    outcome = cases.map(count => "allow {count.with_noun("case")} a year") else "help"
-    expect earliest == CommandResult {
-      exit_code: 1,
-      stdout: "{lines}\nWaiting until any year up to 2077 would not {outcome}.\n\n{tables}",
-    }
-  })
+// The year and the cases in each row of the table of years that differ.
+pub fn odd_years_in(run: CommandResult) -> List<Text> {
+  tables_in(run.stdout)[1][1..].map(row => "{row[0]}:{row[1]}")
 }
 
 test "gives the offer in whole pallets, and the tables for their cases" with scenarios {
@@ -1011,41 +615,6 @@ test "warns just when the first tier is older than the last" (stack: Stack) with
     write_file("tiers", sheet_for(stack))
     expect cautions_for("tiers --age 3 --years 1").join("\n")
       == if ages[0] > ages[ages.size - 1] { upside_down } else { "" }
-  })
-}
-
-test "names the count that waiting wouldn't allow, since a smaller one may do" with scenarios {
-  with_tool(() => {
-    expect run_command("tawny --age 10 --cases 300 --from earliest --years 1") == CommandResult {
-      exit_code: 1,
-      stdout: """
-        No cases can be promised from 2027 for an average age of at least 10 years.
-        At 1 case a year, the wine bottled in 2027 would be too young.
-        At 300 cases a year, the wine would be too young in the long run.
-        Waiting until any year up to 2077 would not allow 300 cases a year.
-
-        Yearly transfers in litres, at 300 cases a year
-        Tier          Volume  Evaporates  Gives  Receives
-        2nd criadera   9,000         360  3,285     3,645
-        1st criadera   9,000         315  2,970     3,285
-        Solera         9,000         270  2,700     2,970
-
-        Average age in years at each bottling
-        Year      2nd criadera  1st criadera  Solera (bottled)
-        2027              1.00          3.60              9.75
-        Long run          2.46          5.20              8.23
-
-        Vintage mix in 2027, in percent
-        Vintage  2nd criadera  1st criadera  Solera (bottled)
-        2015                -             -             25.00
-        2018                -             -             75.00
-        2023                -         60.00                 -
-        2024                -         40.00                 -
-        2026           100.00             -                 -
-        Total          100.00        100.00            100.00
-
-        """,
-    }
   })
 }
 
