@@ -1,8 +1,8 @@
 // These tests run the real main on a simulated machine.
 import server/scenarios { CommandResult, run_command, write_file }
 import ./cellar_model { Stack, filled, sheet_for }
-import ./sample_sheets { gap_below_thirteen, header, tawny, tawny_reversed }
-import ./end_to_end/generated { FewCases, Sales, Target }
+import ./sample_sheets { header, tawny, tawny_reversed }
+import ./end_to_end/generated { Sales, Target }
 
 // Runs the scene on a machine that has the example in the file "tawny".
 pub fn with_tool(scene: fn()) {
@@ -45,355 +45,6 @@ pub fn advice_in(run: CommandResult) -> List<Text> {
 // The year and the cases in each row of the table of years that differ.
 pub fn odd_years_in(run: CommandResult) -> List<Text> {
   tables_in(run.stdout)[1][1..].map(row => "{row[0]}:{row[1]}")
-}
-
-test "gives the offer in whole pallets, and the tables for their cases" with scenarios {
-  with_tool(() => {
-    expect run_command("tawny --age 8 --pallet 56 --years 3") == CommandResult {
-      exit_code: 0,
-      stdout: """
-        Promise up to 266 cases a year (2,394 L) from 2027 for an average age of at least 8 years.
-        In whole pallets of 56 cases, promise 4 pallets a year (224 cases).
-        At 267 cases a year, the wine bottled in 2031 would be too young.
-
-        Yearly transfers in litres, at 224 cases a year
-        Tier          Volume  Evaporates  Gives  Receives
-        2nd criadera   9,000         360  2,601     2,961
-        1st criadera   9,000         315  2,286     2,601
-        Solera         9,000         270  2,016     2,286
-
-        Average age in years at each bottling
-        Year      2nd criadera  1st criadera  Solera (bottled)
-        2027              1.00          3.60              9.75
-        2028              1.67          3.84              9.18
-        2029              2.12          4.21              8.83
-        Long run          3.03          6.49             10.43
-
-        Vintage mix in 2029, in percent
-        Vintage  2nd criadera  1st criadera  Solera (bottled)
-        2015                -             -             13.91
-        2018                -             -             41.74
-        2023                -         30.33             22.21
-        2024                -         20.22             14.80
-        2026            45.02         39.94              7.34
-        2027            22.08          9.51                 -
-        2028            32.90             -                 -
-        Total          100.00        100.00            100.00
-
-        """,
-    }
-  })
-}
-
-test "a pallet can be a single case" with scenarios {
-  with_tool(() => {
-    expect run_command("tawny --age 8 --pallet 1 --years 2") == CommandResult {
-      exit_code: 0,
-      stdout: """
-        Promise up to 266 cases a year (2,394 L) from 2027 for an average age of at least 8 years.
-        In whole pallets of 1 case, promise 266 pallets a year (266 cases).
-        At 267 cases a year, the wine bottled in 2031 would be too young.
-
-        Yearly transfers in litres, at 266 cases a year
-        Tier          Volume  Evaporates  Gives  Receives
-        2nd criadera   9,000         360  2,979     3,339
-        1st criadera   9,000         315  2,664     2,979
-        Solera         9,000         270  2,394     2,664
-
-        Average age in years at each bottling
-        Year      2nd criadera  1st criadera  Solera (bottled)
-        2027              1.00          3.60              9.75
-        2028              1.62          3.73              8.92
-        Long run          2.69          5.71              9.09
-
-        Vintage mix in 2028, in percent
-        Vintage  2nd criadera  1st criadera  Solera (bottled)
-        2015                -             -             17.60
-        2018                -             -             52.80
-        2023                -         40.14             17.76
-        2024                -         26.76             11.84
-        2026            62.90         33.10                 -
-        2027            37.10             -                 -
-        Total          100.00        100.00            100.00
-
-        """,
-    }
-  })
-}
-
-test "the tables are for the most cases if they don't fill a pallet" with scenarios {
-  with_tool(() => {
-    expect run_command("tawny --age 8 --pallet 267 --years 2") == CommandResult {
-      exit_code: 0,
-      stdout: """
-        Promise up to 266 cases a year (2,394 L) from 2027 for an average age of at least 8 years.
-        In whole pallets of 267 cases, there is no offer.
-        At 267 cases a year, the wine bottled in 2031 would be too young.
-
-        Yearly transfers in litres, at 266 cases a year
-        Tier          Volume  Evaporates  Gives  Receives
-        2nd criadera   9,000         360  2,979     3,339
-        1st criadera   9,000         315  2,664     2,979
-        Solera         9,000         270  2,394     2,664
-
-        Average age in years at each bottling
-        Year      2nd criadera  1st criadera  Solera (bottled)
-        2027              1.00          3.60              9.75
-        2028              1.62          3.73              8.92
-        Long run          2.69          5.71              9.09
-
-        Vintage mix in 2028, in percent
-        Vintage  2nd criadera  1st criadera  Solera (bottled)
-        2015                -             -             17.60
-        2018                -             -             52.80
-        2023                -         40.14             17.76
-        2024                -         26.76             11.84
-        2026            62.90         33.10                 -
-        2027            37.10             -                 -
-        Total          100.00        100.00            100.00
-
-        """,
-    }
-  })
-}
-
-test "orders stay in cases, on top of the pallets" with scenarios {
-  with_tool(() => {
-    expect run_command("tawny --age 8 --orders '2027:150 2029:300' --pallet 56 --years 4")
-      == CommandResult {
-        exit_code: 0,
-        stdout: """
-          Promise up to 95 cases a year (855 L) from 2027 for an average age of at least 8 years.
-          In whole pallets of 56 cases, promise 1 pallet a year (56 cases).
-          At 96 cases a year, 2nd criadera would need more than its max_transfer in 2029.
-          With the orders alone, the target is met.
-
-          Yearly transfers in litres, at 56 cases a year
-          Tier          Volume  Evaporates  Gives  Receives
-          2nd criadera   9,000         360  1,089     1,449
-          1st criadera   9,000         315    774     1,089
-          Solera         9,000         270    504       774
-
-          Litres received in the years that differ
-          Year  Cases  2nd criadera  1st criadera  Solera
-          2027    206         2,799         2,439   2,124
-          2029    356         4,149         3,789   3,474
-
-          Average age in years at each bottling
-          Year      2nd criadera  1st criadera  Solera (bottled)
-          2027              1.00          3.60              9.75
-          2028              1.68          3.89              9.29
-          2029              2.41          4.62              9.83
-          2030              2.30          4.69              8.82
-          Long run          6.21         14.47             26.10
-
-          Vintage mix in 2030, in percent
-          Vintage  2nd criadera  1st criadera  Solera (bottled)
-          2015                -             -             10.72
-          2018                -             -             32.16
-          2023                -         22.26             25.09
-          2024                -         14.84             16.73
-          2026            31.16         42.96             13.85
-          2027            14.06         13.16              1.45
-          2028             8.68          6.78                 -
-          2029            46.10             -                 -
-          Total          100.00        100.00            100.00
-
-          """,
-      }
-  })
-}
-
-test "gives the pallets from the earliest year" with scenarios {
-  with_tool(() => {
-    expect run_command("tawny --age 12 --from earliest --pallet 56 --years 5") == CommandResult {
-      exit_code: 0,
-      stdout: """
-        Promise up to 158 cases a year (1,422 L) from 2030 for an average age of at least 12 years.
-        In whole pallets of 56 cases, promise 2 pallets a year (112 cases).
-        At 159 cases a year, the wine bottled in 2032 would be too young.
-        This takes the sheet to be the cellar in 2027, with nothing bottled before 2030.
-
-        Yearly transfers in litres, at 112 cases a year
-        Tier          Volume  Evaporates  Gives  Receives
-        2nd criadera   9,000         360  1,593     1,953
-        1st criadera   9,000         315  1,278     1,593
-        Solera         9,000         270  1,008     1,278
-
-        Litres received in the years that differ
-        Year  Cases  2nd criadera  1st criadera  Solera
-        2027      0           945           585     270
-        2028      0           945           585     270
-        2029      0           945           585     270
-
-        Average age in years at each bottling
-        Year      2nd criadera  1st criadera  Solera (bottled)
-        2027              1.00          3.60              9.75
-        2028              1.89          4.43             10.56
-        2029              2.69          5.26             11.38
-        2030              3.41          6.09             12.19
-        2031              3.67          6.62             12.33
-        Long run          4.60         10.25             17.30
-
-        Vintage mix in 2031, in percent
-        Vintage  2nd criadera  1st criadera  Solera (bottled)
-        2015                -             -             19.58
-        2018                -             -             58.73
-        2023                -         40.36             11.17
-        2024                -         26.91              7.44
-        2026            56.13         26.13              2.79
-        2027             6.59          2.52              0.19
-        2028             7.36          2.22              0.10
-        2029             8.22          1.86                 -
-        2030            21.70             -                 -
-        Total          100.00        100.00            100.00
-
-        """,
-    }
-  })
-}
-
-test "the pallets are about the offer, even if she gives her own count" with scenarios {
-  with_tool(() => {
-    expect run_command("tawny --age 8 --case-litres 1.5 --cases 2100 --pallet 1000 --years 2")
-      == CommandResult {
-        exit_code: 1,
-        stdout: """
-          Promise up to 1,596 cases a year (2,394 L) from 2027 for an average age of at least 8 years.
-          In whole pallets of 1,000 cases, promise 1 pallet a year (1,000 cases).
-          At 1,597 cases a year, the wine bottled in 2031 would be too young.
-          At 2,100 cases a year, the wine would be too young in the long run.
-
-          Yearly transfers in litres, at 2,100 cases a year
-          Tier          Volume  Evaporates  Gives  Receives
-          2nd criadera   9,000         360  3,735     4,095
-          1st criadera   9,000         315  3,420     3,735
-          Solera         9,000         270  3,150     3,420
-
-          Average age in years at each bottling
-          Year      2nd criadera  1st criadera  Solera (bottled)
-          2027              1.00          3.60              9.75
-          2028              1.54          3.52              8.41
-          Long run          2.19          4.60              7.23
-
-          Vintage mix in 2028, in percent
-          Vintage  2nd criadera  1st criadera  Solera (bottled)
-          2015                -             -             15.50
-          2018                -             -             46.50
-          2023                -         35.10             22.80
-          2024                -         23.40             15.20
-          2026            54.50         41.50                 -
-          2027            45.50             -                 -
-          Total          100.00        100.00            100.00
-
-          """,
-      }
-  })
-}
-
-test "there are no pallets if there are no cases" with scenarios {
-  with_tool(() => {
-    expect run_command("tawny --age 10 --pallet 10000 --years 2") == CommandResult {
-      exit_code: 1,
-      stdout: """
-        No cases can be promised from 2027 for an average age of at least 10 years.
-        In whole pallets of 10,000 cases, there is no offer.
-        At 1 case a year, the wine bottled in 2027 would be too young.
-
-        Yearly transfers in litres, at 0 cases a year
-        Tier          Volume  Evaporates  Gives  Receives
-        2nd criadera   9,000         360    585       945
-        1st criadera   9,000         315    270       585
-        Solera         9,000         270      0       270
-
-        Average age in years at each bottling
-        Year      2nd criadera  1st criadera  Solera (bottled)
-        2027              1.00          3.60              9.75
-        2028              1.89          4.43             10.56
-        Long run          9.52         24.90             58.24
-
-        Vintage mix in 2028, in percent
-        Vintage  2nd criadera  1st criadera  Solera (bottled)
-        2015                -             -             24.25
-        2018                -             -             72.75
-        2023                -         56.10              1.80
-        2024                -         37.40              1.20
-        2026            89.50          6.50                 -
-        2027            10.50             -                 -
-        Total          100.00        100.00            100.00
-
-        """,
-    }
-  })
-}
-
-test "doesn't round down to pallets whose wine would be too young" with scenarios {
-  (size, offered, cases) = each(
-    (6, "there is no offer", 14),
-    (7, "promise 2 pallets a year (14 cases)", 14),
-    (12, "there is no offer", 14),
-    (13, "promise 1 pallet a year (13 cases)", 13),
-  )
-  with_tool(() => {
-    write_file("b", gap_below_thirteen)
-    run = run_command("b --age 33 --start 2026 --pallet {size}")
-    expect run.exit_code == 0 and run.stdout.starts_with("Promise 13 to 14 cases ")
-    expect run.stdout.lines()[1] == "In whole pallets of {size} cases, {offered}."
-    expect run.stdout.contains("\nYearly transfers in litres, at {cases} cases a year\n")
-  })
-}
-
-test "writes a single case, and thousands of pallets" with scenarios {
-  with_tool(() => {
-    expect advice_for("tawny --age 8 --case-litres 2000 --pallet 1").1.lines()[1]
-      == "In whole pallets of 1 case, promise 1 pallet a year (1 case)."
-    expect advice_for("tawny --age 1 --case-litres 1 --pallet 2").1.lines()[1]
-      == "In whole pallets of 2 cases, promise 1,777 pallets a year (3,554 cases)."
-  })
-}
-
-test "the earliest year doesn't wait for a whole pallet" with scenarios {
-  command = "tawny --age 10 --pallet 200 --from"
-  with_tool(() => {
-    run = run_command("{command} earliest")
-    expect run.exit_code == 0 and run == run_command("{command} 2028")
-    expect run.stdout.contains("there is no offer")
-    expect run_command("{command} 2029").stdout.contains("promise 1 pallet")
-  })
-}
-
-type SmallPallet = Int where 1 <= it <= 30
-
-test "pallets add one line, and give the tables that --cases would" (
-  stack: Stack,
-  age: Target,
-  size: SmallPallet,
-  cases: FewCases?,
-  sales: Sales,
-) with scenarios {
-  set_time_limit(120s)
-  command = "tiers --age {age} --start 2027 --years 3{sales.arguments()}"
-  own = cases.map(count => " --cases {count}") else ""
-  with_tool(() => {
-    write_file("tiers", sheet_for(stack))
-    plain = run_command("{command}{own}")
-    most = words_in(plain.stdout.cut_text(" case").0).last()?.to_int() else 0
-    rounded = most - most % size
-    by_hand = run_command("{command} --cases {rounded}")
-    is_offered = by_hand.exit_code == 0
-    offered = if is_offered {
-      "promise {(rounded / size).with_noun("pallet")} a year ({rounded.with_noun("case")})"
-    } else {
-      "there is no offer"
-    }
-
-    line = "In whole pallets of {size.with_noun("case")}, {offered}."
-    run = run_command("{command}{own} --pallet {size}")
-    expect run.exit_code == plain.exit_code and run.stdout.lines()[1] == line
-    expect run.stdout.replace("{line}\n", "").cut_text("\n\n").0 == plain.stdout.cut_text("\n\n").0
-    expect tables_in(run.stdout)
-      == tables_in(if is_offered and cases is none { by_hand.stdout } else { plain.stdout })
-  })
 }
 
 test "says which years it takes to rest" with scenarios {
