@@ -1,6 +1,6 @@
 // --orders: how they add up, and the verdict on them alone.
-import server/scenarios { run_command, write_file }
-import ../main { advice_for, odd_years_in, tables_in, whole_output, with_tool }
+import server/scenarios { CommandResult, run_command, write_file }
+import ../main { advice_for, advice_in, odd_years_in, tables_in, whole_output, with_tool }
 import ../sample_sheets { small_keg }
 
 test "orders come in any order and add up, and a year that isn't printed is listed" with scenarios {
@@ -17,6 +17,14 @@ test "a second --orders adds to the first" with scenarios {
   with_tool(() => {
     run = run_command("tawny --age 8 --orders 2029:100 --orders 2029:200")
     expect run.exit_code == 0 and run == run_command("tawny --age 8 --orders 2029:300")
+  })
+}
+
+test "an order in the last allowed year limits the promise" with scenarios {
+  with_tool(() => {
+    run = run_command("tawny --age 8 --years 1 --orders 2077:100 --orders 2077:200")
+    expect advice_in(run)[1].ends_with(" would need more than its max_transfer in 2077.")
+    expect run == whole_output("order_in_the_last_year.txt", exit_code: 0)
   })
 }
 
@@ -55,5 +63,19 @@ test "the orders alone are judged from the opening year through the last one" wi
 
     expect code == exit_code
     expect text.lines()[2..].join("\n") == "With the orders alone, {verdict}.{rest}"
+  })
+}
+
+test "the orders alone can fail in a year before the first of them" with scenarios {
+  with_tool(() => {
+    expect run_command("- --age 1 --orders 2030:1", input: small_keg) == CommandResult {
+      exit_code: 1,
+      stdout: """
+        No cases can be promised from 2027 for an average age of at least 1 year.
+        At 1 case a year, Keg would have to give more than it holds.
+        With the orders alone, Keg would have to give more than it holds in 2027.
+
+        """,
+    }
   })
 }

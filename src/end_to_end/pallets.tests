@@ -70,6 +70,16 @@ test "doesn't round down to pallets whose wine would be too young" with scenario
   })
 }
 
+test "no smaller number of pallets is tried, even if --cases shows that it's safe" with scenarios {
+  with_tool(() => {
+    write_file("b", gap_below_thirteen)
+    run = run_command("b --age 33 --start 2026 --pallet 6 --cases 6 --years 1")
+    expect advice_in(run)[1] == "In whole pallets of 6 cases, there is no offer."
+    expect advice_in(run).has("At 6 cases a year, the target is met.")
+    expect run == whole_output("safe_count_below_the_offer.txt", exit_code: 0)
+  })
+}
+
 test "the pallets are about the offer, even if she gives her own count" with scenarios {
   with_tool(() => {
     run = run_command("tawny --age 8 --case-litres 1.5 --cases 2100 --pallet 1000 --years 2")

@@ -1,7 +1,7 @@
 // The sheets that are refused, and the odd ones that aren't.
 import server/scenarios { CommandResult, run_command, write_file }
 import ../main { refusal, whole_output, with_tool }
-import ../sample_sheets { header, tawny }
+import ../sample_sheets { halves, header, tawny }
 
 fn repeat_refusal(start: Str) -> CommandResult {
   refusal("{start}, but each tier needs one row and its own name")
@@ -19,6 +19,21 @@ test "refuses a sheet that's missing, has no tiers or has a mistake" with scenar
     expect run_command("- --age 8", input: header) == refusal("there are no tiers")
     expect run_command("- --age 8", input: "{header}A,9,2,,2020:99")
       == refusal("line 2: the vintages' percentages have to add up to exactly 100")
+  })
+}
+
+test "refuses a --start that isn't after every vintage" with scenarios {
+  with_tool(() => {
+    expect run_command("tawny --age 8 --start 2026")
+      == refusal("line 2: every vintage has to be before the year of the first bottling (--start)")
+  })
+}
+
+test "a mistake further down is reported before a repeated name" with scenarios {
+  rows = "Solera,9000,3,,2015\nVat,900,3,,2015:50 2018:49.99\n"
+  with_tool(() => {
+    expect run_command("- --age 8", input: "{tawny}{rows}")
+      == refusal("line 6: the vintages' percentages have to add up to exactly 100")
   })
 }
 
@@ -99,5 +114,19 @@ test "quoted notes on one line are read" with scenarios {
     run = run_command("a --age 3 --years 1")
     expect run == run_command("tawny --age 3 --years 1")
     expect run == whole_output("quoted_notes.txt", exit_code: 0)
+  })
+}
+
+test "a spreadsheet's habits don't change the answer" with scenarios {
+  saved = [
+    "\u{feff}Vintages,Note,TIER,Litres,Max_Transfer,Evaporation_Percent\r\n",
+    "2026:100 2030:0,oak, Young ,180.000,,0\r\n",
+    ",,,,,\r\n",
+    "2024:40% 2024:60%,,Old,180,,5%\r\n",
+  ]
+  with_tool(() => {
+    run = run_command("- --age 3 --years 3", input: saved.join(""))
+    expect run == run_command("- --age 3 --years 3", input: halves)
+    expect run == whole_output("saved_by_a_spreadsheet.txt", exit_code: 0)
   })
 }

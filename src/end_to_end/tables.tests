@@ -1,8 +1,8 @@
 // The tables' titles and layout, on sheets that can be worked by hand. exact_cellar.tests checks
 // their figures on generated sheets.
 import server/scenarios { CommandResult, run_command }
-import ../main { tables_in, with_tool }
-import ../sample_sheets { halves, sealed_tank, small_keg }
+import ../main { tables_in, whole_output, with_tool }
+import ../sample_sheets { halves, header, late_dip, sealed_tank, small_keg }
 
 test "prints the transfers and the ages" with scenarios {
   with_tool(() => {
@@ -80,6 +80,29 @@ test "a sealed tier that isn't bottled keeps aging" with scenarios {
     expect run.exit_code == 1 and run.stdout.contains("Long run     keeps aging\n")
     exact = run_command("- --age 9 --exact", input: sealed_tank)
     expect exact.stdout.ends_with("Tank  average age   15\nTank  long-run age  keeps aging\n")
+  })
+}
+
+test "a sealed tier that isn't bottled keeps its exact mix" with scenarios {
+  with_tool(() => {
+    run = run_command("- --age 9 --years 2 --exact", input: "{header}Tank,900,0,,2025:25 2026:75\n")
+    expect run.stdout.contains("\nTank  2025          1/4\nTank  2026          3/4\n")
+    expect run == whole_output("exact_mix_of_a_sealed_tank.txt", exit_code: 1)
+  })
+}
+
+test "there are no tables if her own count drains a tier" with scenarios {
+  with_tool(() => {
+    expect run_command("- --age 90 --years 150 --cases 1001", input: late_dip(1900))
+      == CommandResult {
+        exit_code: 1,
+        stdout: """
+          Promise up to 32 cases a year (288 L) from 2027 for an average age of at least 90 years.
+          At 33 cases a year, the wine bottled in 2158 would be too young.
+          At 1,001 cases a year, C would have to give more than it holds.
+
+          """,
+      }
   })
 }
 
