@@ -2,11 +2,11 @@
 part sheet_meaning
 
 import big { Nat }
-import csv
 import system
 import unicode
 import ./blend { Blend }
 import ./fraction { natural }
+import ./sheet_cells { Cells, read_cells }
 import ./solera { Litres, Solera, Tier, max_volume }
 
 // Four digits, so that 19 isn't taken for a year when 2019 was meant.
@@ -18,19 +18,6 @@ const all_of_it: Hundredths = 100  // percent
 // In Windows-1252, the no-break space is the byte A0. In a sheet's text, that byte is escaped.
 const windows_spaces: List<u8> = ['\t', '\n', 0x0b, 0x0c, '\r', ' ', 0xa0]
 const escaped_no_break_space = system.decode_file_name([0xa0])
-
-// Every column is required, so that a misspelled heading can't drop a limit unnoticed.
-pub type Column = tier | litres | evaporation_percent | max_transfer | vintages
-
-// A tier's row as it was written, apart from the spaces around each cell.
-data Cells {
-  line: Int,
-  tier: Text,
-  litres: Text,
-  evaporation_percent: Text,
-  max_transfer: Text,
-  vintages: Text,
-}
 
 data Vintage { year: Year, percent: Hundredths }
 
@@ -44,8 +31,6 @@ data Row {
 }
 
 pub table Mistake  | message: Str {
-  split_row        | "each row has to be on one line, so check its quotation marks"
-  wrong_cell_count | "the row has to have a cell for each heading"
   no_name          | "the tier needs a name"
   bad_litres       | "litres has to be from 0.01 to 1000000000, with at most two decimals"
   bad_evaporation  | "evaporation_percent has to be from 0 to 99.99, with at most two decimals"
@@ -58,13 +43,12 @@ pub table Mistake  | message: Str {
 // The name is as it was written on the first of the two lines.
 pub data Repeat { name: Text, first_line: Int, second_line: Int }
 
-pub type Problem = no_tiers | no_single_column(Column) | on_line(Int, Mistake) | repeated(Repeat)
+pub type Problem = no_tiers | on_line(Int, Mistake) | repeated(Repeat)
 
 pub Problem is Shown {
   fn text(self) -> Text {
     match self {
       :no_tiers => "there are no tiers"
-      :no_single_column(column) => "there has to be exactly one column called {column.name}"
       :on_line(line, mistake) => "line {line}: {mistake.message}"
       :repeated(Repeat { name, first_line, second_line }) => "\"{name}\" is on lines {first_line} and {second_line}, but each tier needs one row and its own name"
     }
@@ -176,61 +160,6 @@ fn windows_key(name: Str) -> List<u8> {
   }
 
   bytes[from..to].lower_ascii()
-}
-
-// csv's named reader would refuse some empty rows, and two other columns that share a heading.
-fn read_cells(text: Str) -> List<Cells> {
-  var reader = csv.reader(text, ',')
-  if not next_filled_row(edit reader) { return [] }
-  headings = reader.row.map(heading => heading.trim().lower_ascii())
-  positions = Column.all.map(column => position(column, headings))
-
-  var rows = List<Cells>()
-  while next_filled_row(edit reader) {
-    if reader.row.size != headings.size { fail Problem.on_line(reader.line, :wrong_cell_count) }
-    cells: List<Text> = positions.map(at => reader.row[at].trim())
-    rows.push(Cells {
-      line: reader.line,
-      tier: cells[Int(Column.tier)],
-      litres: cells[Int(Column.litres)],
-      evaporation_percent: cells[Int(Column.evaporation_percent)],
-      max_transfer: cells[Int(Column.max_transfer)],
-      vintages: cells[Int(Column.vintages)],
-    })
-  }
-
-  rows
-}
-
-// A spreadsheet often saves its empty rows as commas.
-fn next_filled_row(edit reader: csv.Reader) -> Bool {
-  while next_row(edit reader) {
-    if not reader.row.all(cell => cell.is_blank()) { return true }
-  }
-
-  false
-}
-
-// CSV lets a quoted cell run over several lines, so a stray quote would swallow the rows below it.
-fn next_row(edit reader: csv.Reader) -> Bool {
-  has_row = reader.next() catch e {
-    // The reader only notices such a quote further down, or at the end of the file.
-    is_split = e.line > reader.line or e.kind == :unclosed_quote
-    if is_split { fail Problem.on_line(reader.line, :split_row) }
-    fail e
-  }
-
-  if has_row and reader.row.any(cell => cell.has('\n') or cell.has('\r')) {
-    fail Problem.on_line(reader.line, :split_row)
-  }
-
-  has_row
-}
-
-fn position(column: Column, headings: [Text]) -> Size {
-  at = headings.find(column.name) else fail Problem.no_single_column(column)
-  if headings[at + 1..].has(column.name) { fail Problem.no_single_column(column) }
-  at
 }
 
 fn read_row(cells: Cells) -> Row {

@@ -17,6 +17,8 @@ test "refuses a sheet that's missing, has no tiers or has a mistake" with scenar
     expect run_command("- --age 8", input: "tier;litres\nA;9")
       == refusal("there has to be exactly one column called tier")
     expect run_command("- --age 8", input: header) == refusal("there are no tiers")
+    expect run_command("- --age 8", input: "{header}A,9,2,2020")
+      == refusal("line 2: the row has to have a cell for each heading")
     expect run_command("- --age 8", input: "{header}A,9,2,,2020:99")
       == refusal("line 2: the vintages' percentages have to add up to exactly 100")
   })
