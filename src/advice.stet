@@ -7,6 +7,7 @@ import ./promise { Goal, Obstacle, Offer, obstacle, obstacle_to_orders }
 import ./schedule { Schedule }
 import ./sheet { Sheet }
 import ./solera { Litres, Shortage }
+import ./tier_names
 import ./timing { max_wait }
 
 const row_order_line = "Check the order of the rows: the youngest tier goes first, but the first tier's wine is older than the last's.\n"
@@ -104,7 +105,7 @@ fn describe_shortage(shortage: Shortage, sheet: Sheet) -> Text {
 }
 
 fn tier_name(sheet: Sheet, at: Size) -> Text {
-  printf.replace_control_chars(sheet.solera.tiers[at].label())
+  printf.replace_control_chars(tier_names.label(sheet.solera.tiers[at].name))
 }
 
 pub fn yearly(cases: Int) -> Text { "{cases.with_noun("case", "cases")} a year" }

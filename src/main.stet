@@ -26,11 +26,7 @@ fn read_sheet(options: Options) -> Sheet {
     any sheet.read(_, start) returned read { start == options.start and read == result }
   }
 
-  bytes = io.reader_or_stdin(options.file.path()).read_all()
-
-  // Only a tier's name can be outside ASCII, so another encoding can't change a figure. Bytes that
-  // aren't UTF-8 are escaped and not replaced, so that two different names stay different.
-  sheet.read(system.decode_file_name(bytes), options.start)
+  sheet.read(io.reader_or_stdin(options.file.path()).read_all(), options.start)
 }
 
 fn report_error(exit_code: u8, message: Str) -> u8 {

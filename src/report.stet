@@ -5,6 +5,7 @@ import ./blend { Blend }
 import ./plan { OddYear, Outlook, Plan }
 import ./sheet { Sheet }
 import ./solera { Solera, Transfer }
+import ./tier_names
 
 const never_settles = "keeps aging"
 
@@ -37,14 +38,14 @@ fn transfer_table(solera: Solera, transfers: [Transfer]) -> Text {
   for at, tier in solera.tiers {
     transfer = transfers[at]
     amounts = [tier.volume, tier.loss, transfer.given, transfer.received]
-    rows.push(row(tier.label(), amounts.map(litres_text)))
+    rows.push(row(tier_names.label(tier.name), amounts.map(litres_text)))
   }
 
   lay_out(rows)
 }
 
 fn odd_year_table(sheet: Sheet, odd_years: [OddYear]) -> Text {
-  names = sheet.solera.tiers.map(tier => tier.label())
+  names = sheet.solera.tiers.map(tier => tier_names.label(tier.name))
   var rows: List<List<Text>> = [row("Year", row("Cases", names))]
   for odd in odd_years {
     received = odd.transfers.map(transfer => litres_text(transfer.received))
@@ -89,7 +90,7 @@ fn mix_table(solera: Solera, blends: [Blend], year: Int) -> Text {
 fn exact_mix(solera: Solera, outlook: Outlook, year: Int) -> Text {
   var rows = List<List<Text>>()
   for at, blend in outlook.future.last_blends {
-    name = solera.tiers[at].label()
+    name = tier_names.label(solera.tiers[at].name)
     for age, part in reverse blend.parts {
       if not part.is_zero() {
         rows.push(row(name, ["{year - age}", blend.share(age).exact_text()]))
@@ -105,7 +106,7 @@ fn exact_mix(solera: Solera, outlook: Outlook, year: Int) -> Text {
 }
 
 fn tier_headings(solera: Solera) -> List<Text> {
-  var headings = solera.tiers.map(tier => tier.label())
+  var headings = solera.tiers.map(tier => tier_names.label(tier.name))
   headings[solera.oldest()].add(" (bottled)")
   headings
 }

@@ -1,23 +1,19 @@
-// Reads the manager's CSV, which has a row for each tier, from the youngest to the oldest.
+// Turns the cells of the manager's CSV into tiers. It has a row for each, from the youngest to the
+// oldest. sheet_cells.stet splits the file, and tier_names.stet compares the names.
 part sheet_meaning
 
 import big { Nat }
-import system
-import unicode
 import ./blend { Blend }
 import ./fraction { natural }
 import ./sheet_cells { Cells, read_cells }
 import ./solera { Litres, Solera, Tier, max_volume }
+import ./tier_names { Repeat, escape, first_repeat, is_first_repeat, is_same_name }
 
 // Four digits, so that 19 isn't taken for a year when 2019 was meant.
 pub type Year = Int where 1000 <= it <= 9999
 
 type Hundredths = Decimal(2)
 const all_of_it: Hundredths = 100  // percent
-
-// In Windows-1252, the no-break space is the byte A0. In a sheet's text, that byte is escaped.
-const windows_spaces: List<u8> = ['\t', '\n', 0x0b, 0x0c, '\r', ' ', 0xa0]
-const escaped_no_break_space = system.decode_file_name([0xa0])
 
 data Vintage { year: Year, percent: Hundredths }
 
@@ -40,9 +36,6 @@ pub table Mistake  | message: Str {
   vintage_too_new  | "every vintage has to be before the year of the first bottling (--start)"
 }
 
-// The name is as it was written on the first of the two lines.
-pub data Repeat { name: Text, first_line: Int, second_line: Int }
-
 pub type Problem = no_tiers | on_line(Int, Mistake) | repeated(Repeat)
 
 pub Problem is Shown {
@@ -60,14 +53,13 @@ pub data Sheet {
   start: Int,  // the opening year
 }
 
-// Unless a start is chosen, the opening year is the one after the newest vintage. The text is from
-// `system.decode_file_name`, so any bytes that aren't UTF-8 are escaped.
-pub fn read(text: Str, chosen_start: Year?) -> Sheet {
-  claim if succeeds { is_sheet_of(result, read_cells(text), chosen_start) }
+// Unless a start is chosen, the opening year is the one after the newest vintage.
+pub fn read(file: [u8], chosen_start: Year?) -> Sheet {
+  claim if succeeds { is_sheet_of(result, read_cells(escape(file)), chosen_start) }
   claim if succeeds { have_own_names(result.solera.tiers) }
-  claim if fails Problem(:repeated(found)) { is_first_repeat(found, read_cells(text)) }
+  claim if fails Problem(:repeated(found)) { is_first_repeat(found, read_cells(escape(file))) }
 
-  written = read_cells(text)
+  written = read_cells(escape(file))
   var rows = List<Row>()
   for at, cells in written {
     // Each row so far says what its cells do.
@@ -105,61 +97,6 @@ pub fn read(text: Str, chosen_start: Year?) -> Sheet {
 
   if first_repeat(written) is some(found) { fail Problem.repeated(found) }
   Sheet { solera: Solera(tiers), start }
-}
-
-// Finds the first row that has the name of an earlier one. A file doesn't say what its encoding is,
-// and some Windows-1252 is valid UTF-8 by chance, so the names are compared in both.
-fn first_repeat(written: [Cells]) -> Repeat? {
-  claim if result is some(found) { is_first_repeat(found, written) } else { has_no_repeat(written) }
-
-  var in_utf8 = Map<Text, Size>(), in_windows = Map<List<u8>, Size>()
-  for at, cells in written {
-    // Each map has just the names so far, each with the only row that has it.
-    invariant every i in 0..at { in_utf8.get(bare_name(written[i].tier)) == i }
-    invariant every name, i in in_utf8 { i < at and bare_name(written[i].tier) == name }
-    invariant every i in 0..at { in_windows.get(bare_bytes(written[i].tier)) == i }
-    invariant every name, i in in_windows { i < at and bare_bytes(written[i].tier) == name }
-
-    as_utf8 = utf8_key(cells.tier)
-    as_windows = windows_key(cells.tier)
-    if (in_utf8.get(as_utf8) else in_windows.get(as_windows)) is some(first) {
-      earlier = written[first]
-      return Repeat { name: earlier.tier, first_line: earlier.line, second_line: cells.line }
-    }
-
-    in_utf8[as_utf8] = at
-    in_windows[as_windows] = at
-  }
-
-  none
-}
-
-// A cell has only lost its ASCII spaces, and a pasted name can end in a no-break one, even from a
-// file in the other encoding.
-fn utf8_key(name: Str) -> Text {
-  claim result == bare_name(name)
-
-  unicode.trim(name.replace(escaped_no_break_space, "\u{a0}")).lower_ascii()
-}
-
-fn windows_key(name: Str) -> List<u8> {
-  claim result == bare_bytes(name)
-
-  bytes = system.raw_name_bytes(name)
-  var from = 0, to = bytes.size
-  while from < to {
-    invariant without_end_spaces(bytes[from..to]) == without_end_spaces(bytes)
-
-    if windows_spaces.has(bytes[from]) {
-      from += 1
-    } else if windows_spaces.has(bytes[to - 1]) {
-      to -= 1
-    } else {
-      break
-    }
-  }
-
-  bytes[from..to].lower_ascii()
 }
 
 fn read_row(cells: Cells) -> Row {

@@ -1,5 +1,4 @@
 import random
-import system
 import ./cellar_model { two_places }
 import ./sample_sheets { header }
 
@@ -58,81 +57,6 @@ test "refuses other bad cells" {
 
 test "refuses a sheet with no tiers" {
   expect read(each("", header), none) fails Problem(:no_tiers)
-}
-
-// The repeat, if any, in a sheet that has these names from line 2 on.
-fn repeat_among(names: [Str]) -> Repeat? {
-  text = "{header}{names.map(name => "{name},9,0,,2020\n").join("")}"
-  _ = read(text, none) catch Problem(:repeated(found)) { return found }
-  none
-}
-
-test "names are the same, whatever their capitals and the spaces at their ends" {
-  again = each("Añada", "AñADA", "añada", " Añada\t", "\"  añada \"", "\u{a0}Añada \u{a0}")
-  expect repeat_among(["Añada", "B", again])
-    == Repeat { name: "Añada", first_line: 2, second_line: 4 }
-}
-
-test "any other difference makes another name" {
-  names: List<Str> = [
-    "Criadera 1", "Criadera 2", "Criadera  1", "Criadera1", "Criadera", "Añada", "AÑADA", "Anada",
-  ]
-  expect repeat_among(names) is none
-}
-
-// The lines of the repeat, if any, in a file that has these bytes for its names.
-fn lines_of_repeat(names: [List<u8>]) -> (Int, Int)? {
-  decoded = names.map(name => system.decode_file_name(name))
-  repeat_among(decoded.map(name => name[..])).map(found => (found.first_line, found.second_line))
-}
-
-// In Windows-1252, every byte outside ASCII is a letter or a sign, except the no-break space.
-fn signs() -> List<u8> {
-  List.filled_by(128, at => u8(128 + at)).filter(byte => byte != 0xa0)
-}
-
-fn runs_of_spaces() -> List<List<u8>> {
-  [[], [0xa0], [0xa0, 0xa0], [0xa0, ' ', 0xa0], [0x0b, 0xa0, '\t']]
-}
-
-// Some signs make a UTF-8 character along with the no-break spaces after them.
-test "in Windows-1252, no spaces at a name's ends hide a repeat, whatever they're next to" {
-  for sign in signs() {
-    for first in runs_of_spaces() {
-      for second in runs_of_spaces() {
-        expect lines_of_repeat([concat(["ros", [sign], first]), concat(["ROS", [sign], second])])
-          == (2, 3)
-        expect lines_of_repeat([concat([first, [sign], "ros"]), concat([second, [sign], "ROS"])])
-          == (2, 3)
-      }
-    }
-  }
-}
-
-test "in Windows-1252, each sign and each space inside a name makes another name" {
-  spaces = each(runs_of_spaces())
-  names = signs().flat_map(sign => [concat(["A", [sign], spaces]), concat([spaces, [sign], "A"])])
-  expect lines_of_repeat(names + [concat(["A A"]), concat(["A", [u8(0xa0)], "A"])]) is none
-}
-
-test "a last letter isn't taken for a space that has its byte in the other encoding" {
-  // à and Š end in A0 in UTF-8, and 85 is … in Windows-1252 but a space in Latin-1.
-  names = ["A", "Aà", "Aá", "AÃ", "AŠ", "A†", "àA"].map(name => concat([name]))
-  expect lines_of_repeat(names + [concat(["A", [u8(0x85)]])]) is none
-}
-
-test "both no-break spaces count in a file that mixes the encodings" {
-  expect lines_of_repeat([concat(["Añada\u{a0}"]), concat([[u8(0xa0)], "Añada"])]) == (2, 3)
-  expect lines_of_repeat([concat(["A\u{a0}"]), concat(["B", [u8(0xe9)]]), concat(["A"])]) == (2, 4)
-}
-
-test "the first repeat is the one whose second row comes first" {
-  expect repeat_among(["A", "B", "b", "a", "B"])
-    == Repeat { name: "B", first_line: 3, second_line: 4 }
-}
-
-test "a repeat's lines are the file's, even after an empty one" {
-  expect repeat_among(["\nA", "C", "C"]) == Repeat { name: "C", first_line: 4, second_line: 5 }
 }
 
 test "any other mistake is reported before a repeat" {

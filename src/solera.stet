@@ -3,7 +3,6 @@
 // Once a year, after evaporation, the draw is bottled from the oldest tier. Then each tier, oldest
 // first, is topped up from the next younger one, and the youngest is topped up with new wine.
 import big { Nat }
-import system
 import ./blend { Blend }
 import ./fraction { natural, quotient }
 
@@ -14,15 +13,12 @@ pub type Litres = Decimal(6)
 pub const max_volume: Litres = 1_000_000_000
 
 pub data Tier {
-  name: Text,
+  name: Text,  // escaped, so print it by `tier_names.label`
   volume: Litres,
   loss: Litres,           // to evaporation, each year
   max_transfer: Litres?,  // the most that it may receive in a year
   wine: Blend,            // in the opening year, before any bottling
 } where 0 <= loss < volume <= max_volume
-
-// The name to print, with U+FFFD for any bytes that weren't UTF-8.
-pub fn Tier.label(self) -> Text { system.raw_name_bytes(@name).utf8_lossy() }
 
 // The tiers run from the youngest to the oldest. `scale` is a common multiple of their volumes, so
 // any transfer is a whole number of `scale`ths of its tier, and all tiers can share one
