@@ -15,16 +15,16 @@ const row_order_line = "Check the order of the rows: the youngest tier goes firs
 // The offer in cases and in any pallets, why the counts on either side of it fail, verdicts on the
 // count that was asked for and on any orders, and what she should know before she relies on them.
 pub fn recommendation(sheet: Sheet, chosen: Plan, options: Options) -> Text {
-  claim result.starts_with(headline(chosen.goal, chosen.offer, sheet.start))
+  claim result.starts_with(headline(chosen.goal, chosen.offer, sheet.opening_year))
   claim if options.pallet is some(size) {
     result.starts_with(
-      "{headline(chosen.goal, chosen.offer, sheet.start)}\n{pallet_line(size, chosen.pallets)}"
+      "{headline(chosen.goal, chosen.offer, sheet.opening_year)}\n{pallet_line(size, chosen.pallets)}"
     )
   }
 
   claim if sheet.solera.looks_upside_down() { result.contains(row_order_line) }
   claim if chosen.goal.schedule.from > 0 {
-    result.contains(rest_line(chosen.goal.schedule, sheet.start))
+    result.contains(rest_line(chosen.goal.schedule, sheet.opening_year))
   }
 
   Plan { goal, offer, .. } = chosen
@@ -40,21 +40,21 @@ pub fn recommendation(sheet: Sheet, chosen: Plan, options: Options) -> Text {
   }
 
   if sheet.solera.looks_upside_down() { lines.push(row_order_line) }
-  if goal.schedule.from > 0 { lines.push(rest_line(goal.schedule, sheet.start)) }
-  if chosen.is_waiting_useless { lines.push(waiting_line(options.cases, sheet.start)) }
+  if goal.schedule.from > 0 { lines.push(rest_line(goal.schedule, sheet.opening_year)) }
+  if chosen.is_waiting_useless { lines.push(waiting_line(options.cases, sheet.opening_year)) }
 
   in_pallets = options.pallet.map(size => pallet_line(size, chosen.pallets)) else ""
-  "{headline(goal, offer, sheet.start)}\n{in_pallets}{lines.join("")}"
+  "{headline(goal, offer, sheet.opening_year)}\n{in_pallets}{lines.join("")}"
 }
 
-fn headline(goal: Goal, offer: Offer?, opening: Int) -> Text {
+fn headline(goal: Goal, offer: Offer?, opening_year: Int) -> Text {
   claim result.starts_with("Promise up to") == (offer?.fewest == 1)
   claim result.starts_with("No cases") == (offer is none)
-  claim result.contains(" from {opening + goal.schedule.from} for ")
+  claim result.contains(" from {opening_year + goal.schedule.from} for ")
 
   age = goal.age.text().without_trailing_zeros()
   target = "an average age of at least {age} {if goal.age == 1 { "year" } else { "years" }}"
-  terms = " from {opening + goal.schedule.from} for {target}."
+  terms = " from {opening_year + goal.schedule.from} for {target}."
   some(Offer { fewest, most }) = offer else return "No cases can be promised{terms}"
   litres = litres_text(goal.case_size * most)
   amount = if fewest == 1 {
@@ -69,22 +69,22 @@ fn headline(goal: Goal, offer: Offer?, opening: Int) -> Text {
 }
 
 fn pallet_line(size: Int, offered: Pallets?) -> Text {
-  opening = "In whole pallets of {size.with_noun("case")}"
-  some(Pallets { count, cases }) = offered else return "{opening}, there is no offer.\n"
-  "{opening}, promise {count.with_noun("pallet")} a year ({cases.with_noun("case")}).\n"
+  lead_in = "In whole pallets of {size.with_noun("case")}"
+  some(Pallets { count, cases }) = offered else return "{lead_in}, there is no offer.\n"
+  "{lead_in}, promise {count.with_noun("pallet")} a year ({cases.with_noun("case")}).\n"
 }
 
 // A later promise hides the opening year from the headline, and with it that the sheet is an old
 // one.
-fn rest_line(schedule: Schedule, opening: Int) -> Text {
+fn rest_line(schedule: Schedule, opening_year: Int) -> Text {
   bottled = if schedule.has_order_before_promise() { "only the orders" } else { "nothing" }
-  "This takes the sheet to be the cellar in {opening}, with {bottled} bottled before {opening + schedule.from}.\n"
+  "This takes the sheet to be the cellar in {opening_year}, with {bottled} bottled before {opening_year + schedule.from}.\n"
 }
 
 // Only her own count was tried, if she gave one, so a smaller one may still be worth waiting for.
-fn waiting_line(wanted: Int?, opening: Int) -> Text {
+fn waiting_line(wanted: Int?, opening_year: Int) -> Text {
   outcome = if wanted is some(cases) { "allow {yearly(cases)}" } else { "help" }
-  "Waiting until any year up to {opening + max_wait} would not {outcome}.\n"
+  "Waiting until any year up to {opening_year + max_wait} would not {outcome}.\n"
 }
 
 fn verdict(reason: Obstacle?, sheet: Sheet) -> Text {
@@ -92,8 +92,9 @@ fn verdict(reason: Obstacle?, sheet: Sheet) -> Text {
   match found {
     :shortage(shortage) => describe_shortage(shortage, sheet)
     :settles_too_young => "the wine would be too young in the long run"
-    :short_in(short) => "{describe_shortage(short.shortage, sheet)} in {sheet.start + short.year}"
-    :too_young_in(year) => "the wine bottled in {sheet.start + year} would be too young"
+    :short_in(short) =>
+      "{describe_shortage(short.shortage, sheet)} in {sheet.opening_year + short.year}"
+    :too_young_in(year) => "the wine bottled in {sheet.opening_year + year} would be too young"
   }
 }
 

@@ -38,8 +38,8 @@ fn main() -> u8 {
     any cli.read<Options>(_, _, _, _, _) returned given { used == given }
   }
 
-  claim before timing.read(used, opening) {
-    any read_sheet(given) returned read { used == given and opening == read.start }
+  claim before timing.read(used, opening_year) {
+    any read_sheet(given) returned read { used == given and opening_year == read.opening_year }
   }
 
   // It can't exit without an answer, unless it stops at the options, or refuses the sheet or the
@@ -60,7 +60,7 @@ fn main() -> u8 {
 
   options = cli.read<Options>("solera") catch e { return cli.report(explained(e)) }
   cellar = read_sheet(options) catch e { return report_error(2, "{e}") }
-  schedule = timing.read(options, cellar.start) catch e { return report_error(2, "{e}") }
+  schedule = timing.read(options, cellar.opening_year) catch e { return report_error(2, "{e}") }
   chosen = plan.make(cellar.solera, options, schedule)
   text = answer(cellar, chosen, options)
   io.with_stdout(add => add(text)) catch e {

@@ -12,7 +12,7 @@ const never_settles = "keeps aging"
 // Returns no tables if the tiers can't supply some year.
 pub fn tables(sheet: Sheet, chosen: Plan, is_exact: Bool) -> List<Text> {
   outlook = chosen.outlook else return []
-  last_year = sheet.start + outlook.future.ages.size - 1
+  last_year = sheet.opening_year + outlook.future.ages.size - 1
   mix = if is_exact {
     "Exact vintage mix in {last_year}\n{exact_mix(sheet.solera, outlook, last_year)}"
   } else {
@@ -49,7 +49,7 @@ fn odd_year_table(sheet: Sheet, odd_years: [OddYear]) -> Text {
   var rows: List<List<Text>> = [row("Year", row("Cases", names))]
   for odd in odd_years {
     received = odd.transfers.map(transfer => litres_text(transfer.received))
-    rows.push(row("{sheet.start + odd.year}", row(odd.cases.with_commas(), received)))
+    rows.push(row("{sheet.opening_year + odd.year}", row(odd.cases.with_commas(), received)))
   }
 
   lay_out(rows)
@@ -58,7 +58,7 @@ fn odd_year_table(sheet: Sheet, odd_years: [OddYear]) -> Text {
 fn age_table(sheet: Sheet, outlook: Outlook) -> Text {
   var rows: List<List<Text>> = [row("Year", tier_headings(sheet.solera))]
   for year, ages in outlook.future.ages {
-    rows.push(row("{sheet.start + year}", ages.map(age => age.decimal_text())))
+    rows.push(row("{sheet.opening_year + year}", ages.map(age => age.decimal_text())))
   }
 
   rows.push(

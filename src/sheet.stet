@@ -48,14 +48,11 @@ pub Problem is Shown {
   }
 }
 
-pub data Sheet {
-  solera: Solera,
-  start: Int,  // the opening year
-}
+pub data Sheet { solera: Solera, opening_year: Int }
 
-// Unless a start is chosen, the opening year is the one after the newest vintage.
-pub fn read(file: [u8], chosen_start: Year?) -> Sheet {
-  claim if succeeds { is_sheet_of(result, read_cells(escape(file)), chosen_start) }
+// The opening year is the chosen one, or else the one after the newest vintage.
+pub fn read(file: [u8], chosen_year: Year?) -> Sheet {
+  claim if succeeds { is_sheet_of(result, read_cells(escape(file)), chosen_year) }
   claim if succeeds { have_own_names(result.solera.tiers) }
   claim if fails Problem(:repeated(found)) { is_first_repeat(found, read_cells(escape(file))) }
 
@@ -70,19 +67,21 @@ pub fn read(file: [u8], chosen_start: Year?) -> Sheet {
   }
 
   years = rows.flat_map(row => row.vintages.map(vintage => Int(vintage.year)))
-  (some(earliest), some(latest)) = (years.min(), years.max()) else fail Problem.no_tiers
-  proof each_year_is_held(rows, written, latest)
-  start = if chosen_start is some(year) { Int(year) } else { latest + 1 }
+  (some(oldest_vintage), some(newest_vintage)) =
+    (years.min(), years.max()) else fail Problem.no_tiers
+  proof each_year_is_held(rows, written, newest_vintage)
+  opening_year = if chosen_year is some(year) { Int(year) } else { newest_vintage + 1 }
 
   var tiers = List<Tier>()
   for at, row in rows {
     invariant tiers.size == at and every tier in tiers {
-      tier.wine.whole.value() == all_of_it.units and tier.wine.parts.size == start - earliest + 1
+      tier.wine.whole.value() == all_of_it.units
+        and tier.wine.parts.size == opening_year - oldest_vintage + 1
     }
 
-    invariant every i in 0..at { is_tier_of(tiers[i], written[i], start) }
+    invariant every i in 0..at { is_tier_of(tiers[i], written[i], opening_year) }
 
-    wine = blend_of(row.vintages, start, earliest) catch mistake {
+    wine = blend_of(row.vintages, opening_year, oldest_vintage) catch mistake {
       fail Problem.on_line(row.line, mistake)
     }
 
@@ -96,7 +95,7 @@ pub fn read(file: [u8], chosen_start: Year?) -> Sheet {
   }
 
   if first_repeat(written) is some(found) { fail Problem.repeated(found) }
-  Sheet { solera: Solera(tiers), start }
+  Sheet { solera: Solera(tiers), opening_year }
 }
 
 fn read_row(cells: Cells) -> Row {
@@ -152,23 +151,26 @@ fn read_vintages(text: Str) -> List<Vintage>? {
   if words.is_empty() { none } else { vintages }
 }
 
-// Every tier's blend reaches back to the solera's earliest vintage, so that any two can be mixed.
-fn blend_of(vintages: [Vintage], start: Int, earliest: Int) -> Blend {
+// Every tier's blend reaches back to the solera's oldest vintage, so that any two can be mixed.
+fn blend_of(vintages: [Vintage], opening_year: Int, oldest_vintage: Int) -> Blend {
   claim if succeeds {
-    result.whole.value() == all_of_it.units and result.parts.size == start - earliest + 1
+    result.whole.value() == all_of_it.units
+      and result.parts.size == opening_year - oldest_vintage + 1
   }
 
   claim if succeeds {
-    (every vintage in vintages { earliest <= vintage.year < start })
-      and every age, part in result.parts { part.value() == total_of(vintages, start - age) }
+    (every vintage in vintages { oldest_vintage <= vintage.year < opening_year })
+      and every age, part in result.parts { part.value() == total_of(vintages, opening_year - age) }
   }
 
-  if vintages.any(vintage => vintage.year >= start) { fail Mistake.vintage_too_new }
-  var parts = List.filled(start - earliest + 1, Nat.zero())
+  if vintages.any(vintage => vintage.year >= opening_year) { fail Mistake.vintage_too_new }
+  var parts = List.filled(opening_year - oldest_vintage + 1, Nat.zero())
   for at, vintage in vintages {
-    invariant every age, part in parts { part.value() == total_of(vintages[..at], start - age) }
+    invariant every age, part in parts {
+      part.value() == total_of(vintages[..at], opening_year - age)
+    }
 
-    age = start - vintage.year
+    age = opening_year - vintage.year
     parts[age] = parts[age].add(natural(vintage.percent.units))
   }
 

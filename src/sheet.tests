@@ -5,7 +5,7 @@ import ./sample_sheets { header }
 test "reads tiers, and starts in the year after the newest vintage" {
   sheet = read("{header}Young,225.55,3.33,80.5,2026\nOld,900,2%,,2017:25 2021:75%\n", none)
   [young, aged] = sheet.solera.tiers else panic("there are two tiers")
-  expect sheet.start == 2027
+  expect sheet.opening_year == 2027
   expect young.name == "Young" and young.volume == 225.55 and young.max_transfer == 80.5
   expect young.loss == 7.510815
   expect aged.loss == 18 and aged.max_transfer is none
@@ -111,7 +111,7 @@ test "reads back any tiers that are allowed" (tiers: AnyTiers, style: Style) {
 
   sheet = read(text, none)
   held = tiers.flat_map(tier => tier.mix.list().filter(((_, share)) => share > 0))
-  expect held.map(((year, _)) => year).max() == sheet.start - 1
+  expect held.map(((year, _)) => year).max() == sheet.opening_year - 1
   expect sheet.solera.tiers.size == tiers.size
   for at, found in sheet.solera.tiers {
     tier = tiers[at]
@@ -120,20 +120,20 @@ test "reads back any tiers that are allowed" (tiers: AnyTiers, style: Style) {
     expect found.max_transfer?.units == tier.limit.map(litres => litres * 10_000)
     expect found.wine.whole == natural(10_000)
     for age, part in found.wine.parts {
-      listed_shares = tier.mix.list().filter(((year, _)) => year == sheet.start - age)
+      listed_shares = tier.mix.list().filter(((year, _)) => year == sheet.opening_year - age)
       expect part == natural(listed_shares.sum(((_, share)) => share))
     }
   }
 }
 
 // The sheet, or else the message that refuses it.
-fn outcome(mixes: [List<(Int, Int)>], start: Year?) -> (Sheet?, Text) {
+fn outcome(mixes: [List<(Int, Int)>], opening_year: Year?) -> (Sheet?, Text) {
   var text: Text = header
   for at, mix in mixes {
     text.add("T{at},9,0,,{mix.map(((year, share)) => "{year}:{two_places(share)}").join(" ")}\n")
   }
 
-  sheet = read(text, start) catch e { return (none, "{e}") }
+  sheet = read(text, opening_year) catch e { return (none, "{e}") }
   (sheet, "")
 }
 
@@ -144,7 +144,7 @@ test "the same wine is the same sheet, however it's listed" (
   tiers: AnyTiers,
   absent: SomeYears,
   order: u64,
-  first_bottling: NearbyYear?,
+  chosen_year: NearbyYear?,
 ) {
   var rng = random.new(order)
   plain = tiers.map(tier => tier.mix.list().filter(((_, share)) => share > 0))
@@ -162,8 +162,8 @@ test "the same wine is the same sheet, however it's listed" (
     reworded.push(words)
   }
 
-  start = first_bottling.map(year => Year(year))
-  expect outcome(reworded, start) == outcome(plain, start)
+  opening_year = chosen_year.map(year => Year(year))
+  expect outcome(reworded, opening_year) == outcome(plain, opening_year)
 }
 
 test "takes each figure at both of its limits" {

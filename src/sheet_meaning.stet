@@ -3,13 +3,15 @@
 part of sheet
 
 // There's a tier for each row, in the same order.
-spec fn is_sheet_of(sheet: Sheet, written: [Cells], chosen_start: Year?) -> Bool {
+spec fn is_sheet_of(sheet: Sheet, written: [Cells], chosen_year: Year?) -> Bool {
   sheet.solera.tiers.size == written.size
-    and (every at, cells in written { is_tier_of(sheet.solera.tiers[at], cells, sheet.start) })
-    and if chosen_start is some(year) {
-      sheet.start == year
+    and (every at, cells in written {
+      is_tier_of(sheet.solera.tiers[at], cells, sheet.opening_year)
+    })
+    and if chosen_year is some(year) {
+      sheet.opening_year == year
     } else {
-      holds_vintage(written, sheet.start - 1)
+      holds_vintage(written, sheet.opening_year - 1)
     }
 }
 
@@ -24,16 +26,16 @@ spec fn holds_vintage(written: [Cells], year: Int) -> Bool {
   any cells in written { listed(cells.vintages.word_list(), year) > 0 }
 }
 
-spec fn is_tier_of(tier: Tier, cells: Cells, start: Int) -> Bool {
+spec fn is_tier_of(tier: Tier, cells: Cells, opening_year: Int) -> Bool {
   words = cells.vintages.word_list()
   tier.name == cells.tier
     and are_amounts_in(cells, tier.volume, tier.loss, tier.max_transfer)
     and (every word in words {
       year_in(word) is some(year)
-        and (share_in(word) == 0 or 0 < start - year < tier.wine.parts.size)
+        and (share_in(word) == 0 or 0 < opening_year - year < tier.wine.parts.size)
     })
     and tier.wine.whole.value() == 10_000
-    and every age, part in tier.wine.parts { part.value() == listed(words, start - age) }
+    and every age, part in tier.wine.parts { part.value() == listed(words, opening_year - age) }
 }
 
 // Nothing is rounded, not even the evaporation.

@@ -8,10 +8,10 @@ import ./solera { Litres, max_volume }
 pub const max_wait = 50
 
 pub type Problem =
-  | bad_from(opening: Int)
+  | bad_from(opening_year: Int)
   | no_orders
   | bad_order(word: Text)
-  | bad_order_year(word: Text, opening: Int)
+  | bad_order_year(word: Text, opening_year: Int)
   | too_much_ordered(year: Int)
 
 const order_form = "a year and a whole number of cases, at least 1, such as 2027:150"
@@ -19,23 +19,24 @@ const order_form = "a year and a whole number of cases, at least 1, such as 2027
 pub Problem is Shown {
   fn text(self) -> Text {
     match self {
-      :bad_from(opening) => "--from has to be a year {allowed_years(opening)}, or earliest"
+      :bad_from(opening_year) =>
+        "--from has to be a year {allowed_years(opening_year)}, or earliest"
       :no_orders => "--orders is empty, but needs {order_form}"
       :bad_order(word) => "--orders: \"{word}\" has to be {order_form}"
-      :bad_order_year(word, opening) =>
-        "--orders: \"{word}\" has to be for a year {allowed_years(opening)}"
+      :bad_order_year(word, opening_year) =>
+        "--orders: \"{word}\" has to be for a year {allowed_years(opening_year)}"
       :too_much_ordered(year) => "--orders: over a billion litres are ordered in {year}"
     }
   }
 }
 
-fn allowed_years(opening: Int) -> Text { "from {opening} to {opening + max_wait}" }
+fn allowed_years(opening_year: Int) -> Text { "from {opening_year} to {opening_year + max_wait}" }
 
-pub fn read(options: Options, opening: Int) -> Schedule {
+pub fn read(options: Options, opening_year: Int) -> Schedule {
   claim if succeeds { result.from <= 50 and result.ordered.size <= 51 }
   claim if succeeds {
     if options.from is some(year) and year != "earliest" {
-      parsed_int(year) == opening + result.from
+      parsed_int(year) == opening_year + result.from
     } else {
       result.from == 0
     }
@@ -43,12 +44,17 @@ pub fn read(options: Options, opening: Int) -> Schedule {
 
   // No order is dropped, made up or moved to another year.
   claim if succeeds {
-    are_orders_in(all_orders(options).word_list(), result.ordered, options.case_litres, opening)
+    are_orders_in(
+      all_orders(options).word_list(),
+      result.ordered,
+      options.case_litres,
+      opening_year,
+    )
   }
 
-  from = read_from(options, opening)
+  from = read_from(options, opening_year)
   if options.orders.any(list => list.is_blank()) { fail Problem.no_orders }
-  Schedule { from, ordered: read_orders(all_orders(options), options.case_litres, opening) }
+  Schedule { from, ordered: read_orders(all_orders(options), options.case_litres, opening_year) }
 }
 
 // Every use of --orders counts, since a signed order mustn't be dropped.
@@ -58,10 +64,10 @@ spec fn are_orders_in(
   words: [List<u8>],
   ordered: [Litres],
   case_size: Litres,
-  opening: Int,
+  opening_year: Int,
 ) -> Bool {
   every year: Int {
-    units_signed(words, case_size, opening + year)
+    units_signed(words, case_size, opening_year + year)
       == if 0 <= year < ordered.size { ordered[year].units } else { 0 }
   }
 }
@@ -80,25 +86,25 @@ spec fn year_in(word: [u8]) -> Int? { parsed_int(word.cut(':').0) }
 spec fn cases_in(word: [u8]) -> Int? { parsed_int(try word.cut(':').1) }
 
 // For "earliest" this is the opening year, which stands if no year will do.
-fn read_from(options: Options, opening: Int) -> Size {
+fn read_from(options: Options, opening_year: Int) -> Size {
   if options.wants_earliest() { return 0 }
   written = options.from else return 0
-  years_after(opening, written) else fail Problem.bad_from(opening)
+  years_after(opening_year, written) else fail Problem.bad_from(opening_year)
 }
 
-fn read_orders(text: Str, case_size: CaseSize, opening: Int) -> List<Litres> {
+fn read_orders(text: Str, case_size: CaseSize, opening_year: Int) -> List<Litres> {
   claim if succeeds {
-    result.size <= 51 and are_orders_in(text.word_list(), result, case_size, opening)
+    result.size <= 51 and are_orders_in(text.word_list(), result, case_size, opening_year)
   }
 
   var ordered = List<Litres>()
   for at, word in text.words().list() {
-    invariant are_orders_in(text.word_list()[..at], ordered, case_size, opening)
+    invariant are_orders_in(text.word_list()[..at], ordered, case_size, opening_year)
 
-    Order { year, cases } = read_order(word, opening)
+    Order { year, cases } = read_order(word, opening_year)
     ordered.grow_to(year + 1, 0)
     room = max_volume - ordered[year]
-    if cases > room.units / case_size.units { fail Problem.too_much_ordered(opening + year) }
+    if cases > room.units / case_size.units { fail Problem.too_much_ordered(opening_year + year) }
 
     ordered[year] += case_size * cases
   }
@@ -109,19 +115,20 @@ fn read_orders(text: Str, case_size: CaseSize, opening: Int) -> List<Litres> {
 data Order { year: Size, cases: Int }
 
 // Reads "2027:150".
-fn read_order(word: Str, opening: Int) -> Order {
+fn read_order(word: Str, opening_year: Int) -> Order {
   claim if succeeds {
-    year_in(word) == opening + result.year and cases_in(word) == result.cases
+    year_in(word) == opening_year + result.year and cases_in(word) == result.cases
   }
 
   claim if succeeds { result.year <= 50 and result.cases >= 1 }
 
   (written_year, some(count)) = word.cut(':') else fail Problem.bad_order(word)
-  year = years_after(opening, written_year) else fail Problem.bad_order_year(word, opening)
+  year =
+    years_after(opening_year, written_year) else fail Problem.bad_order_year(word, opening_year)
   cases = count.to_int() else {
     is_too_long = not count.is_empty() and count.bytes.all(byte => byte.is_digit())
     fail if is_too_long {
-      Problem.too_much_ordered(opening + year)
+      Problem.too_much_ordered(opening_year + year)
     } else {
       Problem.bad_order(word)
     }
@@ -132,7 +139,7 @@ fn read_order(word: Str, opening: Int) -> Order {
 }
 
 // Returns none unless the text is an allowed year.
-fn years_after(opening: Int, text: Str) -> Size? {
+fn years_after(opening_year: Int, text: Str) -> Size? {
   year = try text.to_int()
-  if opening <= year <= opening + max_wait { year - opening } else { none }
+  if opening_year <= year <= opening_year + max_wait { year - opening_year } else { none }
 }
