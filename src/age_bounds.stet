@@ -119,7 +119,7 @@ pub fn is_surely_old_enough(
 
 type Side = floor | ceiling
 
-// A limit on the ages, for all the yearly draws from `least` to `most`. The same years have to
+// A bound on the ages, for all the yearly draws from `least` to `most`. The same years have to
 // rest for all of them.
 data Bound { side: Side, schedule: Schedule, least: Litres, most: Litres }
 
@@ -133,26 +133,27 @@ spec fn Bound.is_supplied(self, solera: Solera, years: Int) -> Bool {
 }
 
 // The bound on a tier's age, times `whole`.
-spec fn limit(solera: Solera, bound: Bound, year: Int, at: Int) -> Int {
+spec fn age_bound(solera: Solera, bound: Bound, year: Int, at: Int) -> Int {
   require at < solera.tiers.size
   decreases year
 
   if at < 0 { return 0 }
   if year <= 0 { return solera.tiers[at].wine.total_age() }
-  own = limit(solera, bound, year - 1, at)
-  younger = limit(solera, bound, year - 1, at - 1)
+  own = age_bound(solera, bound, year - 1, at)
+  younger = age_bound(solera, bound, year - 1, at - 1)
   due = bound.schedule.due(bound.draw(younger > own), year - 1)
   mixed_age(solera, due, at, own, younger) + whole(solera, year)
 }
 
-spec fn are_limits_in(limits: [Nat], solera: Solera, bound: Bound, year: Int) -> Bool {
-  limits.size == solera.tiers.size
-    and every at in 0..limits.size { limits[at].value() == limit(solera, bound, year, at) }
+spec fn are_bounds_in(bounds: [Nat], solera: Solera, bound: Bound, year: Int) -> Bool {
+  bounds.size == solera.tiers.size
+    and every at in 0..bounds.size { bounds[at].value() == age_bound(solera, bound, year, at) }
 }
 
 spec fn is_below_in(solera: Solera, bound: Bound, target: Years, year: Int) -> Bool {
   bound.schedule.due(bound.least, year) != 0
-    and 100 * limit(solera, bound, year, solera.tiers.size - 1) < target.units * whole(solera, year)
+    and 100 * age_bound(solera, bound, year, solera.tiers.size - 1)
+      < target.units * whole(solera, year)
 }
 
 // The first year in which the bound on the bottled wine is below the target.
@@ -165,18 +166,18 @@ fn first_year_below(solera: Solera, bound: Bound, target: Years, years: Int) -> 
 
   claim every year in 0..(result else years) { not is_below_in(solera, bound, target, year) }
 
-  var limits = solera.tiers.map(tier => tier.wine.average_age().numerator)
+  var bounds = solera.tiers.map(tier => tier.wine.average_age().numerator)
   var denominator = solera.tiers[0].wine.whole
   for year in 0..years {
-    // `limits` are this year's bounds, over `denominator`.
-    invariant are_limits_in(limits, solera, bound, year)
+    // `bounds` are this year's bounds, over `denominator`.
+    invariant are_bounds_in(bounds, solera, bound, year)
     invariant denominator.value() == whole(solera, year)
 
     is_resting = bound.schedule.draw_in(bound.least, year) == 0
-    bottled = Fraction(limits[solera.oldest()], copy denominator)
+    bottled = Fraction(bounds[solera.oldest()], copy denominator)
     if not is_resting and not bottled.is_at_least(target) { return year }
     denominator = solera.scale.mul(denominator)
-    limits = a_year_later(limits, solera, bound, denominator, year)
+    bounds = a_year_later(bounds, solera, bound, denominator, year)
   }
 
   none
@@ -184,26 +185,26 @@ fn first_year_below(solera: Solera, bound: Bound, target: Years, years: Int) -> 
 
 // `one_year` is the later year's denominator.
 fn a_year_later(
-  limits: [Nat],
+  bounds: [Nat],
   solera: Solera,
   bound: Bound,
   one_year: Nat,
   year: Int,
 ) -> List<Nat> {
   proved require bound.is_supplied(solera, year + 1)
-  proved require year >= 0 and are_limits_in(limits, solera, bound, year)
+  proved require year >= 0 and are_bounds_in(bounds, solera, bound, year)
   proved require one_year.value() == whole(solera, year + 1)
-  claim are_limits_in(result, solera, bound, year + 1)
+  claim are_bounds_in(result, solera, bound, year + 1)
 
   var later = List<Nat>()
-  for at, own in limits {
+  for at, own in bounds {
     invariant later.size == at
-    invariant every i in 0..at { later[i].value() == limit(solera, bound, year + 1, i) }
+    invariant every i in 0..at { later[i].value() == age_bound(solera, bound, year + 1, i) }
 
-    younger = if at == 0 { Nat.zero() } else { limits[at - 1] }
-    prove younger.value() == limit(solera, bound, year, at - 1)
-    draw = bound.schedule.draw_in(bound.draw(younger.compare(own) > 0), year)
-    turnover = solera.turnover(draw, at)
+    younger = if at == 0 { Nat.zero() } else { bounds[at - 1] }
+    prove younger.value() == age_bound(solera, bound, year, at - 1)
+    due = bound.schedule.draw_in(bound.draw(younger.compare(own) > 0), year)
+    turnover = solera.turnover(due, at)
     next = turnover.kept.mul(own).add(turnover.added.mul(younger)).add(one_year)
     later.push(next)
   }
@@ -214,7 +215,7 @@ fn a_year_later(
 proof fn bound_of_one_draw(solera: Solera, bound: Bound, year: Int, at: Int) {
   require bound.least == bound.most, at < solera.tiers.size
   decreases year
-  claim limit(solera, bound, year, at) == age(solera, bound.schedule, bound.least, year, at)
+  claim age_bound(solera, bound, year, at) == age(solera, bound.schedule, bound.least, year, at)
 
   if year > 0 and at >= 0 {
     bound_of_one_draw(solera, bound, year - 1, at)
@@ -222,10 +223,10 @@ proof fn bound_of_one_draw(solera: Solera, bound: Bound, year: Int, at: Int) {
   }
 }
 
-spec fn Side.holds(self, limit: Int, age: Int) -> Bool {
+spec fn Side.holds(self, bound: Int, age: Int) -> Bool {
   match self {
-    :floor => limit <= age
-    :ceiling => age <= limit
+    :floor => bound <= age
+    :ceiling => age <= bound
   }
 }
 
@@ -234,15 +235,15 @@ proof fn bound_holds(solera: Solera, bound: Bound, draw: Litres, year: Int, at: 
   require at < solera.tiers.size
   decreases year
   claim bound.side.holds(
-    limit(solera, bound, year, at),
+    age_bound(solera, bound, year, at),
     age(solera, bound.schedule, draw, year, at),
   )
 
   if year > 0 and at >= 0 {
     bound_holds(solera, bound, draw, year - 1, at)
     bound_holds(solera, bound, draw, year - 1, at - 1)
-    own = limit(solera, bound, year - 1, at)
-    younger = limit(solera, bound, year - 1, at - 1)
+    own = age_bound(solera, bound, year - 1, at)
+    younger = age_bound(solera, bound, year - 1, at - 1)
     own_age = age(solera, bound.schedule, draw, year - 1, at)
     younger_age = age(solera, bound.schedule, draw, year - 1, at - 1)
     due = bound.schedule.due(draw, year - 1)
@@ -250,12 +251,12 @@ proof fn bound_holds(solera: Solera, bound: Bound, draw: Litres, year: Int, at: 
     solera.drawing_more_replaces_more(due, bound.schedule.due(bound.most, year - 1), at)
 
     // The wine that stays is within its bound, and so is the wine that arrives.
-    mixed_limits = mixed_age(solera, due, at, own, younger)
-    prove bound.side.holds(mixed_limits, mixed_age(solera, due, at, own_age, younger_age))
+    mixed_bounds = mixed_age(solera, due, at, own, younger)
+    prove bound.side.holds(mixed_bounds, mixed_age(solera, due, at, own_age, younger_age))
 
     // A mix of the two bounds is oldest at one end of the range, and youngest at the other.
     end = bound.schedule.due(bound.draw(younger > own), year - 1)
     furthest = mixed_age(solera, end, at, own, younger)
-    prove bound.side.holds(furthest, mixed_limits)
+    prove bound.side.holds(furthest, mixed_bounds)
   }
 }

@@ -68,7 +68,7 @@ fn age_table(sheet: Sheet, outlook: Outlook) -> Text {
 }
 
 // A dash means none of that vintage, where 0.00 means a trace.
-fn mix_table(solera: Solera, blends: [Blend], year: Int) -> Text {
+fn mix_table(solera: Solera, blends: [Blend], calendar_year: Int) -> Text {
   percentages = blends.map(blend => blend.percentages())
   var rows: List<List<Text>> = [row("Vintage", tier_headings(solera))]
   for age in reverse 0..blends[0].parts.size {
@@ -79,7 +79,7 @@ fn mix_table(solera: Solera, blends: [Blend], year: Int) -> Text {
       percentages[at][age].text()
     })
 
-    rows.push(row("{year - age}", cells))
+    rows.push(row("{calendar_year - age}", cells))
   }
 
   rows.push(row("Total", percentages.map(column => column.sum().text())))
@@ -87,13 +87,13 @@ fn mix_table(solera: Solera, blends: [Blend], year: Int) -> Text {
 }
 
 // The fractions can run to hundreds of digits, so they're listed and not put side by side.
-fn exact_mix(solera: Solera, outlook: Outlook, year: Int) -> Text {
+fn exact_mix(solera: Solera, outlook: Outlook, calendar_year: Int) -> Text {
   var rows = List<List<Text>>()
   for at, blend in outlook.future.last_blends {
     name = tier_names.label(solera.tiers[at].name)
     for age, part in reverse blend.parts {
       if not part.is_zero() {
-        rows.push(row(name, ["{year - age}", blend.share(age).exact_text()]))
+        rows.push(row(name, ["{calendar_year - age}", blend.share(age).exact_text()]))
       }
     }
 

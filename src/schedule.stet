@@ -1,4 +1,5 @@
-// What's bottled in each year. Year 0 is the opening year.
+// What's bottled in each year. A `year` counts from the opening year, which is 0, and `draw` is the
+// yearly draw.
 import ./solera { Litres, Shortage, Solera }
 
 // Every year from `from` on has the yearly draw, and orders come on top of that. A year with
@@ -9,16 +10,16 @@ pub data Schedule {
 } where every litres in ordered { litres >= 0 }
 
 // All that's due to be bottled in a year.
-pub spec fn Schedule.due(self, yearly: Litres, year: Int) -> Litres {
-  (if year >= @from { yearly } else { 0 })
+pub spec fn Schedule.due(self, draw: Litres, year: Int) -> Litres {
+  (if year >= @from { draw } else { 0 })
     + (if 0 <= year < @ordered.size { @ordered[year] } else { 0 })
 }
 
-pub fn Schedule.draw_in(self, yearly: Litres, year: Int) -> Litres {
-  claim result == @due(yearly, year)
+pub fn Schedule.draw_in(self, draw: Litres, year: Int) -> Litres {
+  claim result == @due(draw, year)
 
   ordered = @ordered.get(year) else 0
-  if year < @from { ordered } else { ordered + yearly }
+  if year < @from { ordered } else { ordered + draw }
 }
 
 // From this year on, just the yearly draw is bottled.
@@ -31,31 +32,31 @@ pub fn Schedule.has_order_before_promise(self) -> Bool {
 }
 
 // The tiers can supply all that's due in each of the first `years` years.
-pub spec fn Schedule.is_supplied(self, solera: Solera, yearly: Litres, years: Int) -> Bool {
-  every year in 0..years { solera.can_supply(@due(yearly, year)) }
+pub spec fn Schedule.is_supplied(self, solera: Solera, draw: Litres, years: Int) -> Bool {
+  every year in 0..years { solera.can_supply(@due(draw, year)) }
 }
 
-pub spec fn Schedule.is_always_supplied(self, solera: Solera, yearly: Litres) -> Bool {
+pub spec fn Schedule.is_always_supplied(self, solera: Solera, draw: Litres) -> Bool {
   every year: Int {
-    if year >= 0 { solera.can_supply(@due(yearly, year)) }
+    if year >= 0 { solera.can_supply(@due(draw, year)) }
   }
 }
 
 pub data ShortYear { year: Int, shortage: Shortage }
 
 // Finds the first of these years that the tiers can't supply.
-pub fn Schedule.first_short_year(self, solera: Solera, yearly: Litres, years: Int) -> ShortYear? {
-  require yearly >= 0
-  claim @is_supplied(solera, yearly, result?.year else years)
+pub fn Schedule.first_short_year(self, solera: Solera, draw: Litres, years: Int) -> ShortYear? {
+  require draw >= 0
+  claim @is_supplied(solera, draw, result?.year else years)
   claim if result is some(ShortYear { year, shortage }) {
     0 <= year < years
-      and not solera.can_supply(@due(yearly, year))
-      and solera.is_oldest_shortage(@due(yearly, year), shortage)
+      and not solera.can_supply(@due(draw, year))
+      and solera.is_oldest_shortage(@due(draw, year), shortage)
   }
 
   // The first steady year stands for all that follow it.
   for year in 0..min(years, @steady_from() + 1) {
-    if solera.shortage(@draw_in(yearly, year)) is some(shortage) {
+    if solera.shortage(@draw_in(draw, year)) is some(shortage) {
       return ShortYear { year, shortage }
     }
   }

@@ -1,5 +1,5 @@
 // Reads --from and --orders, whose years can only be checked once the sheet has given the opening
-// year.
+// year. As in a Schedule, a `year` counts from that one, and a `calendar_year` is as she writes it.
 import ./options { CaseSize, Options }
 import ./schedule { Schedule }
 import ./solera { Litres, max_volume }
@@ -12,7 +12,7 @@ pub type Problem =
   | no_orders
   | bad_order(word: Text)
   | bad_order_year(word: Text, opening_year: Int)
-  | too_much_ordered(year: Int)
+  | too_much_ordered(calendar_year: Int)
 
 const order_form = "a year and a whole number of cases, at least 1, such as 2027:150"
 
@@ -25,7 +25,8 @@ pub Problem is Shown {
       :bad_order(word) => "--orders: \"{word}\" has to be {order_form}"
       :bad_order_year(word, opening_year) =>
         "--orders: \"{word}\" has to be for a year {allowed_years(opening_year)}"
-      :too_much_ordered(year) => "--orders: over a billion litres are ordered in {year}"
+      :too_much_ordered(calendar_year) =>
+        "--orders: over a billion litres are ordered in {calendar_year}"
     }
   }
 }
@@ -35,8 +36,8 @@ fn allowed_years(opening_year: Int) -> Text { "from {opening_year} to {opening_y
 pub fn read(options: Options, opening_year: Int) -> Schedule {
   claim if succeeds { result.from <= 50 and result.ordered.size <= 51 }
   claim if succeeds {
-    if options.from is some(year) and year != "earliest" {
-      parsed_int(year) == opening_year + result.from
+    if options.from is some(written) and written != "earliest" {
+      parsed_int(written) == opening_year + result.from
     } else {
       result.from == 0
     }
@@ -73,15 +74,15 @@ spec fn are_orders_in(
 }
 
 // The millionths of a litre that the words order in this year.
-spec fn units_signed(words: [List<u8>], case_size: Litres, year: Int) -> Int {
-  words.sum(word => if year_in(word) == year {
+spec fn units_signed(words: [List<u8>], case_size: Litres, calendar_year: Int) -> Int {
+  words.sum(word => if calendar_year_in(word) == calendar_year {
     case_size.units * (cases_in(word) else 0)
   } else {
     0
   })
 }
 
-spec fn year_in(word: [u8]) -> Int? { parsed_int(word.cut(':').0) }
+spec fn calendar_year_in(word: [u8]) -> Int? { parsed_int(word.cut(':').0) }
 
 spec fn cases_in(word: [u8]) -> Int? { parsed_int(try word.cut(':').1) }
 
@@ -117,7 +118,7 @@ data Order { year: Size, cases: Int }
 // Reads "2027:150".
 fn read_order(word: Str, opening_year: Int) -> Order {
   claim if succeeds {
-    year_in(word) == opening_year + result.year and cases_in(word) == result.cases
+    calendar_year_in(word) == opening_year + result.year and cases_in(word) == result.cases
   }
 
   claim if succeeds { result.year <= 50 and result.cases >= 1 }
@@ -140,6 +141,7 @@ fn read_order(word: Str, opening_year: Int) -> Order {
 
 // Returns none unless the text is an allowed year.
 fn years_after(opening_year: Int, text: Str) -> Size? {
-  year = try text.to_int()
-  if opening_year <= year <= opening_year + max_wait { year - opening_year } else { none }
+  calendar_year = try text.to_int()
+  is_allowed = opening_year <= calendar_year <= opening_year + max_wait
+  if is_allowed { calendar_year - opening_year } else { none }
 }
