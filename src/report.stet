@@ -2,7 +2,8 @@
 import unicode { Align }
 import ./advice { litres_text, yearly }
 import ./blend { Blend }
-import ./plan { OddYear, Outlook, Plan }
+import ./outlook { OddYear, Outlook }
+import ./plan { Plan }
 import ./sheet { Sheet }
 import ./solera { Solera, Transfer }
 import ./tier_names
