@@ -60,8 +60,8 @@ fn main() -> u8 {
 
   options = cli.read<Options>("solera") catch e { return cli.report(explained(e)) }
   cellar = read_sheet(options) catch e { return report_error(2, "{e}") }
-  schedule = timing.read(options, cellar.opening_year) catch e { return report_error(2, "{e}") }
-  chosen = plan.make(cellar.solera, options, schedule)
+  requested = timing.read(options, cellar.opening_year) catch e { return report_error(2, "{e}") }
+  chosen = plan.make(cellar.solera, options, requested)
   text = answer(cellar, chosen, options)
   io.with_stdout(add => add(text)) catch e {
     return report_error(3, "the output is incomplete: {e}")

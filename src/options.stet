@@ -56,8 +56,6 @@ pub Options is cli.Cli {
   orders as "--orders LIST"
 }
 
-pub fn Options.wants_earliest(self) -> Bool { @from == "earliest" }
-
 // cli refuses a number that's too long for an Int before it gets to YearCount's message.
 pub fn explained(take refusal: cli.Error) -> cli.Error {
   if "{refusal}" != "--years is out of range" { return refusal }

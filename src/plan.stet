@@ -1,12 +1,11 @@
 // Decides what to recommend, and which yearly count the tables are for.
-import ./first_year { earliest_year, goal_from, no_year_will_do, will_do }
+import ./first_year { first_year, goal_from, no_year_will_do, will_do }
 import ./options { Options }
 import ./outlook { Outlook, is_outlook, outlook }
 import ./pallets { Pallets, is_pallet_offer, whole_pallets }
 import ./promise { Goal, Offer, best_offer, can_promise, is_best_offer, obstacle }
-import ./schedule { Schedule }
 import ./solera { Solera }
-import ./timing { max_wait }
+import ./timing { Timing, max_wait }
 
 pub data Plan {
   goal: Goal,
@@ -18,7 +17,7 @@ pub data Plan {
   is_waiting_useless: Bool,  // whether she asked for the earliest year, and none will do
 }
 
-pub fn make(solera: Solera, options: Options, asked: Schedule) -> Plan {
+pub fn make(solera: Solera, options: Options, asked: Timing) -> Plan {
   require asked.ordered.size <= max_wait + 1  // So every order is in a year that's judged.
 
   // Counts are judged by her own age, case and schedule, on all the printed years and through the
@@ -38,14 +37,12 @@ pub fn make(solera: Solera, options: Options, asked: Schedule) -> Plan {
 
   // The earliest year will do, and none before it would. Otherwise the year is the one asked for.
   spec from = result.goal.schedule.from
-  claim if options.wants_earliest() and not result.is_waiting_useless {
-    result.is_safe and from <= 50 and no_year_will_do(solera, options, asked, from)
+  claim if asked.from is :year(year) {
+    from == year and not result.is_waiting_useless
+  } else if result.is_waiting_useless {
+    from == 0 and no_year_will_do(solera, options, asked, 51)
   } else {
-    from == asked.from
-  }
-
-  claim if result.is_waiting_useless {
-    options.wants_earliest() and no_year_will_do(solera, options, asked, 51)
+    result.is_safe and from <= 50 and no_year_will_do(solera, options, asked, from)
   }
 
   // The tables are for her own count, else for the pallets, else for the most that's recommended.
@@ -73,8 +70,9 @@ pub fn make(solera: Solera, options: Options, asked: Schedule) -> Plan {
       and shown.keeps_to(solera, result.goal.schedule, draw, options.age)
   }
 
-  earliest = if options.wants_earliest() { earliest_year(solera, options, asked) } else { none }
-  goal = goal_from(options, asked, earliest else asked.from)
+  // If no year will do, the answer is for the opening year.
+  found_year = first_year(solera, options, asked)
+  goal = goal_from(options, asked, found_year else 0)
   offer = best_offer(solera, goal)
   pallets = if options.pallet is some(size) {
     whole_pallets(solera, goal, offer, size)
@@ -91,6 +89,6 @@ pub fn make(solera: Solera, options: Options, asked: Schedule) -> Plan {
     cases,
     is_safe: cases > 0 and obstacle(solera, goal, cases) is none,
     outlook: outlook(solera, goal, goal.case_size * cases, options.years),
-    is_waiting_useless: options.wants_earliest() and earliest is none,
+    is_waiting_useless: found_year is none,
   }
 }

@@ -1,11 +1,18 @@
 // Reads --from and --orders, whose years can only be checked once the sheet has given the opening
 // year. As in a Schedule, a `year` counts from that one, and a `calendar_year` is as she writes it.
 import ./options { CaseSize, Options }
-import ./schedule { Schedule }
 import ./solera { Litres, max_volume }
 
 // How many years after the opening year the last allowed one is.
 pub const max_wait = 50
+
+// When she wants the promise to begin.
+pub type From = year(Size) | earliest
+
+pub data Timing {
+  from: From,
+  ordered: List<Litres>,  // by year, through the last order
+} where every litres in ordered { litres >= 0 }
 
 pub type Problem =
   | bad_from(opening_year: Int)
@@ -33,15 +40,10 @@ pub Problem is Shown {
 
 fn allowed_years(opening_year: Int) -> Text { "from {opening_year} to {opening_year + max_wait}" }
 
-pub fn read(options: Options, opening_year: Int) -> Schedule {
-  claim if succeeds { result.from <= 50 and result.ordered.size <= 51 }
-  claim if succeeds {
-    if options.from is some(written) and written != "earliest" {
-      parsed_int(written) == opening_year + result.from
-    } else {
-      result.from == 0
-    }
-  }
+pub fn read(options: Options, opening_year: Int) -> Timing {
+  claim if succeeds { is_from_in(options.from, result.from, opening_year) }
+  claim if succeeds and result.from is :year(year) { year <= 50 }
+  claim if succeeds { result.ordered.size <= 51 }
 
   // No order is dropped, made up or moved to another year.
   claim if succeeds {
@@ -53,13 +55,19 @@ pub fn read(options: Options, opening_year: Int) -> Schedule {
     )
   }
 
-  from = read_from(options, opening_year)
+  from = read_from(options.from, opening_year)
   if options.orders.any(list => list.is_blank()) { fail Problem.no_orders }
-  Schedule { from, ordered: read_orders(all_orders(options), options.case_litres, opening_year) }
+  Timing { from, ordered: read_orders(all_orders(options), options.case_litres, opening_year) }
 }
 
 // Every use of --orders counts, since a signed order mustn't be dropped.
 fn all_orders(options: Options) -> Text { options.orders.join(" ") }
+
+spec fn is_from_in(written: Text?, from: From, opening_year: Int) -> Bool {
+  text = written else return from == :year(0)
+  if text == "earliest" { return from == :earliest }
+  from is :year(year) and parsed_int(text) == opening_year + year
+}
 
 spec fn are_orders_in(
   words: [List<u8>],
@@ -86,11 +94,10 @@ spec fn calendar_year_in(word: [u8]) -> Int? { parsed_int(word.cut(':').0) }
 
 spec fn cases_in(word: [u8]) -> Int? { parsed_int(try word.cut(':').1) }
 
-// For "earliest" this is the opening year, which stands if no year will do.
-fn read_from(options: Options, opening_year: Int) -> Size {
-  if options.wants_earliest() { return 0 }
-  written = options.from else return 0
-  years_after(opening_year, written) else fail Problem.bad_from(opening_year)
+fn read_from(written: Text?, opening_year: Int) -> From {
+  text = written else return :year(0)
+  if text == "earliest" { return :earliest }
+  :year(years_after(opening_year, text) else fail Problem.bad_from(opening_year))
 }
 
 fn read_orders(text: Str, case_size: CaseSize, opening_year: Int) -> List<Litres> {
