@@ -19,8 +19,7 @@ pub data OddYear { year: Int, cases: Int, transfers: List<Transfer> }
 // `years` are the printed ones. Returns none if any year can't be supplied, printed or not.
 pub fn outlook(solera: Solera, goal: Goal, draw: Litres, years: Int) -> Outlook? {
   require draw >= 0, years >= 1
-  claim (result is not none) == goal.schedule.is_always_supplied(solera, draw)
-  claim if result is some(shown) { is_outlook(shown, solera, goal, draw, years) }
+  claim is_outlook_if_supplied(result, solera, goal, draw, years)
 
   schedule = goal.schedule
   if schedule.first_short_year(solera, draw, schedule.steady_from() + 1) is not none { return none }
@@ -54,13 +53,20 @@ fn odd_years(solera: Solera, goal: Goal, draw: Litres) -> List<OddYear> {
   listed
 }
 
-pub spec fn is_outlook(
-  shown: Outlook,
+// There are figures just if every year can be supplied, and they're the model's.
+pub spec fn is_outlook_if_supplied(
+  figures: Outlook?,
   solera: Solera,
   goal: Goal,
   draw: Litres,
   years: Int,
 ) -> Bool {
+  is_supplied = goal.schedule.is_always_supplied(solera, draw)
+  shown = figures else return not is_supplied
+  is_supplied and is_outlook(shown, solera, goal, draw, years)
+}
+
+spec fn is_outlook(shown: Outlook, solera: Solera, goal: Goal, draw: Litres, years: Int) -> Bool {
   is_forecast(shown.future, solera, goal.schedule, draw, years)
     and are_transfers(shown.transfers, solera, draw)
     and are_odd_years(shown.odd_years, solera, goal, draw)

@@ -1,4 +1,5 @@
 // The offer in whole pallets.
+import ./options { PalletSize }
 import ./promise { Goal, Offer, can_promise, is_best_offer, obstacle }
 import ./solera { Solera }
 
@@ -10,14 +11,16 @@ spec fn is_rounded_down(count: Int, size: Int, most: Int) -> Bool {
   count * size <= most < (count + 1) * size
 }
 
-// Pallets are offered just when rounding down leaves some, and their cases can be promised.
+// Pallets are offered just when she gave their size, rounding down leaves some, and their cases can
+// be promised.
 pub spec fn is_pallet_offer(
   offered: Pallets?,
   solera: Solera,
   goal: Goal,
   most: Int,
-  size: Int,
+  pallet: PalletSize?,
 ) -> Bool {
+  size = pallet else return offered is none
   if offered is some(Pallets { count, cases }) {
     count >= 1
       and is_rounded_down(count, size, most)
@@ -32,13 +35,13 @@ pub spec fn is_pallet_offer(
   }
 }
 
-// Rounds the most cases down to pallets of `size` cases. Returns none if that leaves no pallet, or
-// a count of cases that can't be promised.
-pub fn whole_pallets(solera: Solera, goal: Goal, offer: Offer?, size: Int) -> Pallets? {
-  require size >= 1
+// Rounds the most cases down to whole pallets, if she asked for them. Returns none if that leaves
+// no pallet, or a count of cases that can't be promised.
+pub fn whole_pallets(solera: Solera, goal: Goal, offer: Offer?, pallet: PalletSize?) -> Pallets? {
   proved require is_best_offer(offer, solera, goal)
-  claim is_pallet_offer(result, solera, goal, offer?.most else 0, size)
+  claim is_pallet_offer(result, solera, goal, offer?.most else 0, pallet)
 
+  size = try pallet
   Offer { fewest, most } = try offer
   count = most / size
   if count == 0 { return none }

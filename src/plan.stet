@@ -1,7 +1,7 @@
 // Decides what to recommend, and which yearly count the tables are for.
-import ./first_year { first_year, goal_from, no_year_will_do, will_do }
+import ./first_year { begins_as_asked, first_year, goal_from, is_her_goal, will_do }
 import ./options { Options }
-import ./outlook { Outlook, is_outlook, outlook }
+import ./outlook { Outlook, is_outlook_if_supplied, outlook }
 import ./pallets { Pallets, is_pallet_offer, whole_pallets }
 import ./promise { Goal, Offer, best_offer, can_promise, is_best_offer, obstacle }
 import ./solera { Solera }
@@ -20,51 +20,34 @@ pub data Plan {
 pub fn make(solera: Solera, options: Options, asked: Timing) -> Plan {
   require asked.ordered.size <= max_wait + 1  // So every order is in a year that's judged.
 
-  // Counts are judged by her own age, case and schedule, on all the printed years and through the
-  // promise's hundredth. The number is written out so that a change to `min_years_judged` is
-  // noticed.
-  claim result.goal.age == options.age and result.goal.case_size == options.case_litres
-  claim result.goal.schedule.ordered == asked.ordered
-  claim result.goal.years == max(options.years, result.goal.schedule.from + 100)
+  // The offer is the best there is, on her terms and from the year that she asked for.
+  claim is_her_goal(result.goal, options, asked)
+  claim begins_as_asked(result.goal, result.is_waiting_useless, solera, options, asked)
   claim is_best_offer(result.offer, solera, result.goal)
 
   // The pallets come from that offer, whatever her own count is.
-  claim if options.pallet is some(size) {
-    is_pallet_offer(result.pallets, solera, result.goal, result.offer?.most else 0, size)
-  } else {
-    result.pallets is none
-  }
-
-  // The earliest year will do, and none before it would. Otherwise the year is the one asked for.
-  spec from = result.goal.schedule.from
-  claim if asked.from is :year(year) {
-    from == year and not result.is_waiting_useless
-  } else if result.is_waiting_useless {
-    from == 0 and no_year_will_do(solera, options, asked, 51)
-  } else {
-    result.is_safe and from <= 50 and no_year_will_do(solera, options, asked, from)
-  }
-
-  // The tables are for her own count, else for the pallets, else for the most that's recommended.
-  spec draw = options.case_litres * result.cases
-  claim result.cases == (options.cases else result.pallets?.cases else result.offer?.most else 0)
-  claim result.is_safe == (result.cases > 0 and can_promise(solera, result.goal, result.cases))
-  claim (result.outlook is not none) == result.goal.schedule.is_always_supplied(solera, draw)
-  claim if result.outlook is some(shown) {
-    is_outlook(shown, solera, result.goal, draw, options.years)
-  }
-
-  // Pallets have no say in the exit code.
-  claim result.is_safe == will_do(solera, result.goal, options.cases)
+  spec most = result.offer?.most else 0
+  claim is_pallet_offer(result.pallets, solera, result.goal, most, options.pallet)
 
   // The harm: a contract in pallets that she can't keep, or for more than the headline allows.
   claim if result.pallets is some(signed) {
-    can_promise(solera, result.goal, signed.cases)
-      and 1 <= signed.cases <= (result.offer?.most else 0)
+    can_promise(solera, result.goal, signed.cases) and 1 <= signed.cases <= most
   }
+
+  // The tables are for her own count, else for the pallets, else for the most that's offered.
+  spec draw = options.case_litres * result.cases
+  claim result.cases == (options.cases else result.pallets?.cases else most)
+  claim is_outlook_if_supplied(result.outlook, solera, result.goal, draw, options.years)
+
+  // The exit code says whether her own count, or else any count, can be promised.
+  claim result.is_safe == will_do(solera, result.goal, options.cases)
 
   // The harm: tables that show her a draw which was recommended, and yet misses her target.
   claim if options.cases is none and result.offer is not none { result.is_safe }
+  claim if result.is_safe {
+    result.cases > 0 and can_promise(solera, result.goal, result.cases)
+  }
+
   claim if result.is_safe {
     result.outlook is some(shown)
       and shown.keeps_to(solera, result.goal.schedule, draw, options.age)
@@ -74,11 +57,7 @@ pub fn make(solera: Solera, options: Options, asked: Timing) -> Plan {
   found_year = first_year(solera, options, asked)
   goal = goal_from(options, asked, found_year else 0)
   offer = best_offer(solera, goal)
-  pallets = if options.pallet is some(size) {
-    whole_pallets(solera, goal, offer, size)
-  } else {
-    none
-  }
+  pallets = whole_pallets(solera, goal, offer, options.pallet)
 
   // If nothing can be promised, the forecast shows how the wine ages with no yearly draw.
   cases = options.cases else pallets?.cases else offer?.most else 0

@@ -6,6 +6,10 @@ import ./solera { Litres, max_volume }
 // How many years after the opening year the last allowed one is.
 pub const max_wait = 50
 
+// The same limit, as README.md states it. Claims use this one, so that a change to `max_wait` is
+// noticed.
+pub spec fn stated_max_wait() -> Int { 50 }
+
 // When she wants the promise to begin.
 pub type From = year(Size) | earliest
 
@@ -42,8 +46,8 @@ fn allowed_years(opening_year: Int) -> Text { "from {opening_year} to {opening_y
 
 pub fn read(options: Options, opening_year: Int) -> Timing {
   claim if succeeds { is_from_in(options.from, result.from, opening_year) }
-  claim if succeeds and result.from is :year(year) { year <= 50 }
-  claim if succeeds { result.ordered.size <= 51 }
+  claim if succeeds and result.from is :year(year) { year <= stated_max_wait() }
+  claim if succeeds { result.ordered.size <= stated_max_wait() + 1 }
 
   // No order is dropped, made up or moved to another year.
   claim if succeeds {
@@ -102,7 +106,8 @@ fn read_from(written: Text?, opening_year: Int) -> From {
 
 fn read_orders(text: Str, case_size: CaseSize, opening_year: Int) -> List<Litres> {
   claim if succeeds {
-    result.size <= 51 and are_orders_in(text.word_list(), result, case_size, opening_year)
+    result.size <= stated_max_wait() + 1
+      and are_orders_in(text.word_list(), result, case_size, opening_year)
   }
 
   var ordered = List<Litres>()
@@ -128,7 +133,7 @@ fn read_order(word: Str, opening_year: Int) -> Order {
     calendar_year_in(word) == opening_year + result.year and cases_in(word) == result.cases
   }
 
-  claim if succeeds { result.year <= 50 and result.cases >= 1 }
+  claim if succeeds { result.year <= stated_max_wait() and result.cases >= 1 }
 
   (written_year, some(count)) = word.cut(':') else fail Problem.bad_order(word)
   year =
