@@ -6,9 +6,10 @@ import ./plan { Plan }
 import ./promise { Goal, Obstacle, Offer, obstacle, obstacle_to_orders }
 import ./schedule { Schedule }
 import ./sheet { Sheet }
-import ./solera { Litres, Shortage }
+import ./solera { Shortage }
 import ./tier_names
 import ./timing { max_wait }
+import ./wording { cases_a_year, litres_text }
 
 const row_order_line = "Check the order of the rows: the youngest tier goes first, but the first tier's wine is older than the last's.\n"
 
@@ -33,7 +34,7 @@ pub fn recommendation(sheet: Sheet, chosen: Plan, options: Options) -> Text {
   if options.cases is some(cases) { counts.push_unique(cases) }
 
   var lines = counts.map(
-    cases => "At {yearly(cases)}, {verdict(obstacle(sheet.solera, goal, cases), sheet)}.\n"
+    cases => "At {cases_a_year(cases)}, {verdict(obstacle(sheet.solera, goal, cases), sheet)}.\n"
   )
   if not goal.schedule.ordered.is_empty() {
     lines.push("With the orders alone, {verdict(obstacle_to_orders(sheet.solera, goal), sheet)}.\n")
@@ -58,11 +59,11 @@ fn headline(goal: Goal, offer: Offer?, opening_year: Int) -> Text {
   some(Offer { fewest, most }) = offer else return "No cases can be promised{terms}"
   litres = litres_text(goal.case_size * most)
   amount = if fewest == 1 {
-    "up to {yearly(most)} ({litres} L)"
+    "up to {cases_a_year(most)} ({litres} L)"
   } else if fewest == most {
-    "exactly {yearly(most)} ({litres} L)"
+    "exactly {cases_a_year(most)} ({litres} L)"
   } else {
-    "{fewest.with_commas()} to {yearly(most)} ({litres_text(goal.case_size * fewest)} to {litres} L)"
+    "{fewest.with_commas()} to {cases_a_year(most)} ({litres_text(goal.case_size * fewest)} to {litres} L)"
   }
 
   "Promise {amount}{terms}"
@@ -83,7 +84,7 @@ fn rest_line(schedule: Schedule, opening_year: Int) -> Text {
 
 // Only her own count was tried, if she gave one, so a smaller one may still be worth waiting for.
 fn waiting_line(wanted: Int?, opening_year: Int) -> Text {
-  outcome = if wanted is some(cases) { "allow {yearly(cases)}" } else { "help" }
+  outcome = if wanted is some(cases) { "allow {cases_a_year(cases)}" } else { "help" }
   "Waiting until any year up to {opening_year + max_wait} would not {outcome}.\n"
 }
 
@@ -108,7 +109,3 @@ fn describe_shortage(shortage: Shortage, sheet: Sheet) -> Text {
 fn tier_name(sheet: Sheet, at: Size) -> Text {
   printf.replace_control_chars(tier_names.label(sheet.solera.tiers[at].name))
 }
-
-pub fn yearly(cases: Int) -> Text { "{cases.with_noun("case", "cases")} a year" }
-
-pub fn litres_text(litres: Litres) -> Text { litres.text().without_trailing_zeros().with_commas() }

@@ -1,12 +1,12 @@
 // The tables that show what a yearly draw does to the solera.
 import unicode { Align }
-import ./advice { litres_text, yearly }
 import ./blend { Blend }
 import ./outlook { OddYear, Outlook }
 import ./plan { Plan }
 import ./sheet { Sheet }
 import ./solera { Solera, Transfer }
 import ./tier_names
+import ./wording { cases_a_year, litres_text }
 
 const never_settles = "keeps aging"
 
@@ -21,7 +21,7 @@ pub fn tables(sheet: Sheet, chosen: Plan, is_exact: Bool) -> List<Text> {
   }
 
   var sections: List<Text> = [
-    "Yearly transfers in litres, at {yearly(chosen.cases)}\n{transfer_table(sheet.solera, outlook.transfers)}",
+    "Yearly transfers in litres, at {cases_a_year(chosen.cases)}\n{transfer_table(sheet.solera, outlook.transfers)}",
   ]
   if not outlook.odd_years.is_empty() {
     sections.push(
