@@ -6,7 +6,7 @@ import cli
 import io
 import system
 import ./advice
-import ./options { Options, explained }
+import ./options { Options, explain_overlong_years }
 import ./plan { Plan }
 import ./report
 import ./sheet { Sheet }
@@ -58,7 +58,7 @@ fn main() -> u8 {
     }
   }
 
-  options = cli.read<Options>("solera") catch e { return cli.report(explained(e)) }
+  options = cli.read<Options>("solera") catch e { return cli.report(explain_overlong_years(e)) }
   cellar = read_sheet(options) catch e { return report_error(2, "{e}") }
   requested = timing.read(options, cellar.opening_year) catch e { return report_error(2, "{e}") }
   chosen = plan.make(cellar.solera, options, requested)

@@ -56,11 +56,14 @@ pub Options is cli.Cli {
   orders as "--orders LIST"
 }
 
-// cli refuses a number that's too long for an Int before it gets to YearCount's message.
-pub fn explained(take refusal: cli.Error) -> cli.Error {
+data YearsAlone { years: YearCount }
+YearsAlone is cli.Cli
+
+// cli refuses a --years that's too long for an Int before it gets to YearCount's message. That
+// message can't be a constant, so this has cli refuse the largest Int in its place. Any other
+// refusal is left as it is.
+pub fn explain_overlong_years(take refusal: cli.Error) -> cli.Error {
   if "{refusal}" != "--years is out of range" { return refusal }
-  cli.invalid(
-    "solera",
-    "--years: has to be from 1 to 200, as it's a number of years and not a year",
-  )
+  _ = cli.parse<YearsAlone>("solera", ["--years", "{Int.max_value()}"]) catch e { return e }
+  panic("the largest Int isn't a YearCount")
 }
