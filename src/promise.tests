@@ -38,26 +38,6 @@ test "an offer stops above the largest smaller count that fails" {
   expect best_offer(solera, goal(10)) == Offer { fewest: 1, most: 9 }
 }
 
-type QuarterYears = Int where 0 <= it <= 60
-
-test "matches a forecast of every count" (tiers: SmallTiers, quarters: QuarterYears) {
-  solera = small_solera(tiers)
-  age = Years.units(25 * quarters)
-  var best: Offer? = none
-  for cases in 1..=60 {
-    draw = Litres(cases)
-    if solera.shortage(draw) is not none { continue }
-    var bottled = forecast(solera, Schedule {}, draw, 6).ages.map(year => year[solera.oldest()])
-    bottled.push(settled_age(solera, draw, solera.oldest()) else panic("wine is drawn"))
-    if bottled.all(average => average.is_at_least(age)) {
-      fewest = if best is some(run) and run.most == cases - 1 { run.fewest } else { cases }
-      best = Offer { fewest, most: cases }
-    }
-  }
-
-  expect best_offer(solera, Goal { age, years: 6, case_size: 1 }) == best
-}
-
 fn scheduled(age: Years, schedule: Schedule) -> Goal { Goal { ..goal(age), schedule } }
 
 test "names the yearly count's shortage, then the long run, then the first year that fails" {
@@ -75,6 +55,38 @@ test "within a year, a shortage comes before the age" {
     == :short_in(ShortYear { year: 0, shortage: :runs_dry(0) })
 }
 
+// A slow search, which forecasts six years of every count of one-litre cases.
+fn offer_by_forecast(solera: Solera, age: Years, from: Size, orders: [Litres]) -> Offer? {
+  var best: Offer? = none
+  for cases in 1..=60 {
+    draw = Litres(cases)
+    due = List.filled_by(6, year => (orders.get(year) else 0) + if year < from { 0 } else { draw })
+    if due.any(litres => solera.shortage(litres) is not none) { continue }
+    var bottled: List<Fraction> = [
+      settled_age(solera, draw, solera.oldest()) else panic("wine is drawn"),
+    ]
+    for year, ages in forecast(solera, Schedule { from, ordered: orders }, draw, 6).ages {
+      if due[year] > 0 { bottled.push(ages[solera.oldest()]) }
+    }
+
+    if bottled.all(average => average.is_at_least(age)) {
+      fewest = if best is some(run) and run.most == cases - 1 { run.fewest } else { cases }
+      best = Offer { fewest, most: cases }
+    }
+  }
+
+  best
+}
+
+type QuarterYears = Int where 0 <= it <= 60
+
+test "matches a forecast of every count" (tiers: SmallTiers, quarters: QuarterYears) {
+  solera = small_solera(tiers)
+  age = Years.units(25 * quarters)
+  expect best_offer(solera, Goal { age, years: 6, case_size: 1 })
+    == offer_by_forecast(solera, age, 0, [])
+}
+
 type ShortWait = Int where 0 <= it <= 3
 type SmallOrder = Int where 0 <= it <= 12
 type FewOrders = List<SmallOrder> where it.size <= 5
@@ -88,23 +100,6 @@ test "matches a forecast of every count, with a rest and orders" (
   solera = small_solera(tiers)
   age = Years.units(25 * quarters)
   schedule = Schedule { from, ordered: orders.map(litres => Litres(litres)) }
-  var best: Offer? = none
-  for cases in 1..=60 {
-    draws =
-      List.filled_by(6, year => (orders.get(year) else 0) + if year < from { 0 } else { cases })
-    if draws.any(litres => solera.shortage(Litres(litres)) is not none) { continue }
-    var bottled: List<Fraction> = [
-      settled_age(solera, Litres(cases), solera.oldest()) else panic("wine is drawn"),
-    ]
-    for year, ages in forecast(solera, schedule, Litres(cases), 6).ages {
-      if draws[year] > 0 { bottled.push(ages[solera.oldest()]) }
-    }
-
-    if bottled.all(average => average.is_at_least(age)) {
-      fewest = if best is some(run) and run.most == cases - 1 { run.fewest } else { cases }
-      best = Offer { fewest, most: cases }
-    }
-  }
-
-  expect best_offer(solera, Goal { age, years: 6, case_size: 1, schedule }) == best
+  expect best_offer(solera, Goal { age, years: 6, case_size: 1, schedule })
+    == offer_by_forecast(solera, age, from, schedule.ordered)
 }
