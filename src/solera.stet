@@ -178,14 +178,6 @@ pub fn Solera.turnover(self, draw: Litres, at: Size) -> Turnover {
   }
 }
 
-pub proof fn Solera.drawing_more_moves_more(self, less: Litres, more: Litres, at: Int) {
-  require 0 <= at <= @tiers.size
-  decreases @tiers.size - at
-  claim @receives(more, at) - @receives(less, at) == more - less
-
-  if at < @tiers.size { @drawing_more_moves_more(less, more, at + 1) }
-}
-
 pub proof fn Solera.drawing_more_replaces_more(self, less: Litres, more: Litres, at: Int) {
   require 0 <= less <= more, 0 <= at < @tiers.size
   claim 0 <= @replaced(less, at) <= @replaced(more, at)
