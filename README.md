@@ -1,11 +1,16 @@
 # Ages in the Solera
 
-A command that follows the exact fraction of every vintage through a solera, and finds the most whole
-cases that can be promised every year at a chosen average age.
+This command tells a winery's sales manager how many cases she can promise every year, without the
+average age of the bottled wine falling below the one that she chooses.
 
-## Run it
+A **solera** is a chain of tiers of barrels. Each year, some wine is bottled from the oldest tier. That
+tier is topped up from the next younger one, and so on, and the youngest is topped up with new wine. So
+every bottle is a blend of many vintages, and the more that's bottled, the younger the blend becomes.
+The command follows the exact fraction of every vintage through the tiers.
 
-`stet build` writes the program to tmp/main. List the tiers in a CSV, **youngest first**, as
+## Find what you can promise
+
+List the tiers in a CSV file, which this page calls the **sheet**. Put the **youngest first**, as
 examples/cape-tawny.csv does:
 
     tier,litres,evaporation_percent,max_transfer,vintages
@@ -13,50 +18,88 @@ examples/cape-tawny.csv does:
     1st criadera,9000,3.5,,2023:60 2024:40
     Solera,9000,3,,2015:25 2018:75
 
-- `tier` is its name. Each tier needs one row, however many barrels it has, and its own name. A sheet that
-  repeats one is refused, in UTF-8 or Windows-1252. Spaces at the ends, even no-break ones, and capitals
-  from A to Z don't make a name different. Accents do, and so do other invisible marks, such as a
-  zero-width space, and another way of encoding the same accent.
-- `litres` is the tier's volume when full, and `evaporation_percent` is how much of it is lost a year.
+- `tier` is the tier's name. Each tier needs one row, however many barrels it has.
+- `litres` is its volume when full, and `evaporation_percent` is how much of that is lost a year.
   Evaporation of 4% is written `4`, and not `0.04`.
 - `max_transfer` is the most litres that may be moved into the tier in a year, or blank for no limit.
   For the youngest tier, that's the new wine available.
 - `vintages` is what the tier holds now: one year, or several with their percentages.
 
-**Every row that isn't empty is a tier of one solera,** even if it's commented out, or is one vat of
-several, or follows a gap. So delete a row that you don't want, add a tier's vats together, and give each
-solera its own sheet.
+Run `stet build`, which writes the program to tmp/main. Then give it the sheet and an age. This run asks
+for wine of at least 8 years, and prints five years of the forecast:
 
-**Each row has to be on one line.** A sheet with a line break inside any cell is refused, even in a heading
-or a note, and the message gives the line where that row begins. Look there for a stray quotation mark,
-such as a ditto mark, which would swallow the rows below it. Quoted cells on one line are fine.
-
-Then choose an age:
-
-    $ tmp/main examples/cape-tawny.csv --age 8
+    $ tmp/main examples/cape-tawny.csv --age 8 --years 5
     Promise up to 266 cases a year (2,394 L) from 2027 for an average age of at least 8 years.
     At 267 cases a year, the wine bottled in 2031 would be too young.
+
+    Yearly transfers in litres, at 266 cases a year
+    Tier          Volume  Evaporates  Gives  Receives
+    2nd criadera   9,000         360  2,979     3,339
+    1st criadera   9,000         315  2,664     2,979
+    Solera         9,000         270  2,394     2,664
+
+    Average age in years at each bottling
+    Year      2nd criadera  1st criadera  Solera (bottled)
+    2027              1.00          3.60              9.75
+    2028              1.62          3.73              8.92
+    2029              2.02          4.04              8.39
+    2030              2.27          4.37              8.10
+    2031              2.43          4.67              8.00
+    Long run          2.69          5.71              9.09
+
+    Vintage mix in 2031, in percent
+    Vintage  2nd criadera  1st criadera  Solera (bottled)
+    2015                -             -              6.14
+    2018                -             -             18.42
+    2023                -         12.02             23.00
+    2024                -          8.01             15.33
+    2026            15.65         36.23             26.20
+    2027             9.24         15.52              7.28
+    2028            14.67         15.94              3.63
+    2029            23.34         12.28                 -
+    2030            37.10             -                 -
+    Total          100.00        100.00            100.00
+
+The lines at the top are the **advice**. The first is the **headline**, which offers 266 cases a year,
+and the next says why one more case would fail. Three tables follow, for bottling those 266 cases:
+
+- The first shows the litres that each tier loses, gives and receives every year.
+- The second shows each tier's average age in each year, and the age that it settles toward in the long
+  run. The last column is the wine in the bottle, which dips to 8.00 years in 2031 and then recovers.
+- The third shows which vintages each tier holds in the last year printed. A dash means none of a
+  vintage, and 0.00 means a trace.
+
+## Before you rely on the answer
 
 **Check the year in the headline.** It's the promise's first year. Without `--from`, that's the
 **opening year**: your `--start`, which is optional, or else the year after the newest vintage. The
 program doesn't look at today's date, so the same input always gives the same answer. But a mistyped
 vintage or an old sheet moves that year, and the promise with it.
 
-If the first tier's exact average age in the opening year is greater than the last's, the advice warns you.
-It's only a warning, and the sheet is still judged as listed:
+**Check the sheet.** The program believes any sheet that's well formed, so a wrong figure can make the
+offer too high with no warning. Every row that isn't empty is a tier of one solera, even if it's
+commented out, or is one vat of several, or follows a gap. So delete a row that you don't want, add a
+tier's vats together, and give each solera its own sheet.
+
+**Check the order of the rows.** If the first tier's exact average age in the opening year is greater than
+the last's, the advice warns you with this line. The sheet is still judged as listed.
 
     Check the order of the rows: the youngest tier goes first, but the first tier's wine is older than the last's.
 
-"Up to" means that every smaller number of cases is safe too. Rarely, one isn't: old wine in an early
-tier can evaporate before a small draw has moved it along. Then it says "Promise 13 to 14 cases" or
-"Promise exactly 5 cases", and why the number just below that fails.
+**Check that the headline says "up to".** That means that every smaller number of cases is safe too.
+Rarely, one isn't: old wine in an early tier can evaporate before a small draw has moved it along. Then
+it says "Promise 13 to 14 cases" or "Promise exactly 5 cases", and why the number just below that fails.
+A still smaller number may work, and `--cases` tells you.
 
-Three tables follow: the yearly transfers, each tier's age in each year and in the long run, and the
-vintage mix in the last year.
+**The judging has an end.** A number of cases is judged on the long run, and on the **judged years**.
+Those run from the opening year through the promise's hundredth, or the last printed if that's later. The
+age can dip after them, so a `--years` above 100 can lower the offer.
+
+## Options
 
 | Option | Meaning |
 |-|-|
-| `--age YEARS` | The least average age of the bottled wine. Required. |
+| `--age YEARS` | The least average age of the bottled wine. It's required, and a tie meets it. |
 | `--years N` | How many years to print, from 1 to 200, beginning with the opening year. The default is 15. |
 | `--cases N` | Judge and forecast your own yearly draw. |
 | `--case-litres LITRES` | The wine in a case. The default is 9, or twelve 750 ml bottles. |
@@ -69,9 +112,12 @@ vintage mix in the last year.
 The exit code is 0 if the cases can be promised, 1 if none can or your `--cases` can't, 2 for bad
 input and 3 if output was lost. The file `-` is standard input.
 
+The examples below show the advice, and leave out the tables that follow it.
+
 ## Resting, and signed orders
 
-At `--age 10` the example can promise nothing from 2027. **`--from`** lets it rest first:
+At `--age 10` the example can promise nothing from 2027, since its very first bottling would be too young.
+**`--from`** lets it rest first:
 
     $ tmp/main examples/cape-tawny.csv --age 10 --from 2028
     Promise up to 186 cases a year (1,674 L) from 2028 for an average age of at least 10 years.
@@ -97,9 +143,10 @@ since a smaller one may still be worth waiting for:
 
     Waiting until any year up to 2077 would not allow 300 cases a year.
 
-**`--orders`** lists whole cases that you've signed for, in any order, with spaces between. A year that's
-named twice has both, and a year can have up to a billion litres. Orders are bottled on top of the
-promise, and have to meet the target too. One more line judges bottling only them, through the last one:
+**`--orders`** lists whole cases that you've signed for, in any order, with spaces between. If you give it
+more than once, every list counts. A year that's named twice has both, and a year can have from one case
+to a billion litres. Orders are bottled on top of the promise, and have to meet the target too. After the
+"At" lines, one more judges bottling only the orders, from the opening year through the last one:
 
     $ tmp/main examples/cape-tawny.csv --age 8 --orders "2027:150 2029:300"
     Promise up to 95 cases a year (855 L) from 2027 for an average age of at least 8 years.
@@ -125,8 +172,8 @@ the yearly count, printed or not. If any year can't be supplied, there are no ta
 
 The line says "there is no offer" if the cases don't fill one pallet. It also says so if the rounded
 count would miss your target, which can only happen when the headline doesn't say "up to". Under
-"Promise 13 to 14 cases", pallets of 6 round down to 12 cases, which fail. With such a headline, try any
-smaller number of pallets with `--cases` before you sign for it.
+"Promise 13 to 14 cases", pallets of 6 round down to 12 cases, which fail. The program tries no smaller
+number of pallets, so with such a headline, try one with `--cases` before you sign for it.
 
 The yearly count for the tables is your `--cases`, else the cases on the pallets offered, else the most
 cases offered, else 0. Your `--cases` needn't fill whole pallets, and doesn't change what the line is
@@ -135,25 +182,40 @@ about. Orders stay in cases, on top of the promise, and are never rounded.
 The rest of the advice and the exit code are the same as without `--pallet`. So is the year that
 `--from earliest` takes, even if that year has no pallet to offer.
 
+## What a sheet may hold
+
+**Each tier needs its own name.** A sheet that repeats one is refused, whether it was saved as UTF-8 or as
+Windows-1252. Spaces at the ends, even no-break ones, and capitals from A to Z don't make a name
+different. Accents do, and so do other invisible marks, such as a zero-width space, and another way of
+encoding the same accent.
+
+**Each row has to be on one line.** A sheet with a line break inside any cell is refused, even in a heading
+or a note, and the message gives the line where that row begins. Look there for a stray quotation mark,
+such as a ditto mark, which would swallow the rows below it. Quoted cells on one line are fine.
+
+**The figures have limits.** A tier holds at most a billion litres, and a year has four digits. Volumes,
+percentages and `--age` have at most two decimals, and `--case-litres` has six. More are refused and never
+rounded, unless they're zeros: 9.000 is nine litres, and not nine thousand.
+
 ## The model
 
-Each year, evaporation takes from every vintage alike. The draw is bottled from the oldest tier. Then
-each tier, oldest first, is topped up from the next younger one, and the youngest with that year's new
-wine. A wine's age is the year less its vintage, and ages are given just before each bottling.
+There's one round of transfers a year. Evaporation takes from every vintage alike, and the year's wine,
+or **draw**, is bottled from the oldest tier. Then each tier, oldest first, is topped up from the next
+younger one, and the youngest with that year's new wine. A wine's age is the year less its vintage, and
+ages are given just before each bottling.
 
 If the share p of a tier is replaced each year, its next age is `(1 - p) × its age + p × the younger
 tier's age + 1`. That settles at the younger tier's age plus 1/p, so the bottled wine settles toward
-the sum of 1/p over the tiers. On the way it can dip lower, so a draw is judged on the long run and on
-every year from the opening through the promise's hundredth, or the last printed if that's later.
+the sum of 1/p over the tiers. On the way it can dip lower, which is why each judged year is checked
+as well as the long run.
 
 ## What's proved
 
-These rules hold for every solera, in any run that finishes. They cover the work from the sheet's cells
-to the figures. Splitting the file into cells, and printing the figures, even the headline's number of
-cases, are only tested. The **judged years** run from the opening year through the promise's hundredth,
-or the last printed if that's later.
+The compiler proves these rules for every solera, in any run that finishes. They cover the work from the
+sheet's cells to the figures. Splitting the file into cells, and printing the figures, even the
+headline's number of cases, are only tested.
 
-The input:
+### The input
 
 - **The tiers are what the cells say.** If a sheet is accepted, each row becomes one tier, in order,
   with that name, volume, evaporation, limit and share of each vintage, and nothing is rounded. The
@@ -165,7 +227,7 @@ The input:
   dropped, made up or moved, and every year is an allowed one. That a malformed order, such as
   `2027:1,000`, is refused rather than skipped is only tested.
 
-The advice:
+### The advice
 
 - **Every number of cases that's offered can be promised.** That means that in each judged year, the
   promise and every order are bottled in full at your target age or more, and that the long run meets
@@ -188,7 +250,7 @@ The advice:
   number can be, whether or not that fills a pallet. The exceptions are bad input and lost output. A
   sheet, a `--from` or a list of orders that's refused exits with 2.
 
-The tables:
+### The tables
 
 - **Their yearly count is your `--cases`,** else the cases on the pallets offered, else the most cases
   offered, else 0. If that count can be promised, the forecast meets the target in every year that
@@ -205,26 +267,35 @@ The tables:
   that's the only age that a year leaves unchanged.
 - **An age is rounded down** to hundredths, never up.
 
-## Where the proofs stop
+## What's only tested
 
-These are only tested:
-
-- **Before the cells:** reading the file and the command line, joining repeated `--orders`, splitting
-  the CSV, numbering its lines and finding its columns, and that good input is accepted at all.
-  Generated sheets are read back, with their columns in any order, and give the same tiers however their
-  vintages are listed.
-- **That no row is lost inside another row's cell.** Line breaks are tried in every cell of a sheet, and
-  generated sheets have stray quotation marks in their notes.
-- **After the figures:** that the printed text shows the proved figures and reasons, each in the right
-  sentence, row and column with the right year and in order, how litres, counts and percentages are
-  written, and reducing `--exact` fractions to lowest terms. On generated sheets, every figure in the
-  tables is compared with a separate, exact cellar that pours litres (src/cellar_model.tests).
-- **That `--pallet` leaves the other lines of advice as they were.**
-- **The exit codes** for bad options and lost output, and the wording of error messages.
-- **That a run finishes,** with no crash and in reasonable time. test/large.sh tries the largest
-  volumes and orders, the longest wait, and 200 years of 20 tiers.
+- **The steps before the cells are only tested.** They are reading the file and the command line, joining
+  repeated `--orders`, escaping any bytes that aren't UTF-8, splitting the CSV, numbering its lines and
+  finding its columns. So is the fact that good input is accepted at all. Generated sheets are read back,
+  with their columns in any order, and give the same tiers however their vintages are listed.
+- **Tests check that no row is lost inside another row's cell.** Line breaks are tried in every cell of a
+  sheet, and generated sheets have stray quotation marks in their notes.
+- **The steps after the figures are only tested.** Tests check that the printed text shows the proved
+  figures and reasons, each in the right sentence, row and column, with the right year and in order. They
+  check how litres, counts and percentages are written, and that `--exact` fractions are in lowest terms.
+  On generated sheets, every figure in the tables is compared with a separate, exact cellar that pours
+  litres (src/cellar_model.tests).
+- **Tests check that `--pallet` changes no other line of advice.**
+- **Tests check the wording of error messages,** and the exit codes for bad options and lost output.
+- **Tests check that a run finishes,** with no crash and in reasonable time. test/large.sh tries the
+  largest volumes and orders, the longest wait, and 200 years of 20 tiers.
 
 The limits on the options and the cells, and that a tier's starting percentages total 100, are checked
 at run time, and input that breaks one is refused.
 
 Nothing is guaranteed about a single year after those that are judged, and the age can dip there.
+
+## Working on the program
+
+src/main.stet reads the sheet (sheet.stet) and the options, makes a plan (plan.stet), and prints the
+advice (advice.stet) and the tables (report.stet). Each file begins by saying what it's for, and NOTES.md
+has the rules that must always hold.
+
+A module's tests are beside it. Those that run the whole command are in src/end_to_end, with a file for
+each subject, and the whole outputs that they expect are in src/end_to_end/outputs. To check everything,
+run `stet prove --thorough`, and then `stet test --thorough --scripts`.
