@@ -5,7 +5,7 @@ average age of the bottled wine falling below the one that she chooses.
 
 A **solera** is a chain of tiers of barrels. Each year, some wine is bottled from the oldest tier. That
 tier is topped up from the next younger one, and so on, and the youngest is topped up with new wine. So
-every bottle is a blend of many vintages, and the more that's bottled, the younger the blend becomes.
+every bottle is a blend of many vintages, and the more that's bottled, the younger it is in the long run.
 The command follows the exact fraction of every vintage through the tiers.
 
 ## Find what you can promise
@@ -97,24 +97,24 @@ age can dip after them, so a `--years` above 100 can lower the offer.
 
 ## Options
 
-| Option | Meaning |
+| Option | What it does |
 |-|-|
-| `--age YEARS` | The least average age of the bottled wine. It's required, and a tie meets it. |
-| `--years N` | How many years to print, from 1 to 200, beginning with the opening year. The default is 15. |
-| `--cases N` | Judge and forecast your own yearly draw. |
-| `--case-litres LITRES` | The wine in a case. The default is 9, or twelve 750 ml bottles. |
-| `--pallet N` | The cases on one pallet, from 1 to 10,000. Gives the offer in whole pallets too. |
-| `--start YEAR` | The opening year. The default is the year after the newest vintage. |
-| `--from YEAR` | The promise's first year, or `earliest`. The default is the opening year. |
-| `--orders LIST` | Signed cases by year, such as `"2027:150 2029:300"`. |
-| `--exact` | Print the last year's mix and ages, and the long-run ages, as exact fractions. |
+| `--age YEARS` | It sets the least average age of the bottled wine, which a tie meets. It's required. |
+| `--years N` | It prints this many years, from 1 to 200, beginning with the opening year. The default is 15. |
+| `--cases N` | It judges and forecasts your own number of cases a year. |
+| `--case-litres LITRES` | It sets the wine in a case. The default is 9, or twelve 750 ml bottles. |
+| `--pallet N` | It gives the offer in whole pallets of this many cases too, from 1 to 10,000. |
+| `--start YEAR` | It sets the opening year. The default is the year after the newest vintage. |
+| `--from YEAR` | It sets the promise's first year, or finds the `earliest`. The default is the opening year. |
+| `--orders LIST` | It adds the cases that you've signed for, by year, such as `"2027:150 2029:300"`. |
+| `--exact` | It prints the last year's mix and ages, and the long-run ages, as exact fractions. |
 
 The exit code is 0 if the cases can be promised, 1 if none can or your `--cases` can't, 2 for bad
 input and 3 if output was lost. The file `-` is standard input.
 
-The examples below show the advice, and leave out the tables that follow it.
-
 ## Resting, and signed orders
+
+From here on, the examples show the advice, and leave out the tables that follow it.
 
 At `--age 10` the example can promise nothing from 2027, since its very first bottling would be too young.
 **`--from`** lets it rest first:

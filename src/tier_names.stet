@@ -1,9 +1,9 @@
 // A tier's name, from the file's bytes to what's compared and what's printed.
 //
 // A spreadsheet may save a file as UTF-8 or as Windows-1252, and the file doesn't say which. So
-// `escape` keeps all that's valid UTF-8, and turns each other byte b into the character U+10FE00 +
-// b. That loses nothing, so names that differ in the file still differ. Only a name can be outside
-// ASCII, so it can't change a figure.
+// `escape` keeps all that's valid UTF-8, and gives each other byte a character of its own, such as
+// U+10FEA0 for the byte A0. That loses nothing, so names that differ in the file still differ. A
+// figure is always in ASCII, so no figure changes.
 //
 // A name stays escaped in its Cells and its Tier, and in the message that refuses a repeat.
 // `unescape` gives its bytes back.
